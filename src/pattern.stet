@@ -1,0 +1,3 @@
+// One design, in all of its sizes.
+
+pub data Pattern { title: Text, sizes: List<Text> }

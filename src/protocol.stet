@@ -1,0 +1,55 @@
+// Reads a line of the dialogue as a request.
+import ./reply { Refusal }
+
+const max_sizes = 20
+const max_name_size = 40
+const max_prose_size = 200
+
+pub type Request = blank | unknown | quit | new(sizes: List<Text>, title: Text) | open(key: Text)
+
+pub fn parse(bytes: [u8]) -> Request {
+  line = (bytes.utf8() else fail Refusal("A line has to be in UTF-8.")).replace("\t", " ")
+  if line.chars.any(char => char.is_unsafe_to_print()) {
+    fail Refusal("A line can't hold control characters.")
+  }
+
+  (verb, rest) = first_word(line)
+  if verb.is_empty() or verb.starts_with("#") { return :blank }
+  match (verb.lower_ascii(), rest) {
+    ("quit", "") => :quit
+    ("new", _) => {
+      (sizes, title) = first_word(rest)
+      :new(parse_sizes(sizes), prose(title, "title"))
+    }
+    ("open", key) => :open(key)
+    else => :unknown
+  }
+}
+
+fn first_word(text: Str) -> (Str, Str) {
+  (word, rest) = text.trim().cut(' ')
+  (word, (rest else "").trim())
+}
+
+fn parse_sizes(text: Str) -> List<Text> {
+  sizes = text.split('/').map(size => name(size, "size's name"))
+  if sizes.size > max_sizes {
+    fail Refusal("A pattern can have at most {max_sizes} sizes.")
+  }
+
+  if Set.of(sizes.map(size => size.lower_ascii())).size < sizes.size {
+    fail Refusal("Each size needs a name of its own.")
+  }
+
+  sizes
+}
+
+fn name(text: Str, what: Str) -> Text { bounded(text, what, max_name_size) }
+
+fn prose(text: Str, what: Str) -> Text { bounded(text, what, max_prose_size) }
+
+fn bounded(text: Str, what: Str, max_size: Int) -> Text {
+  if text.is_empty() { fail Refusal("The {what} is missing.") }
+  if text.size > max_size { fail Refusal("The {what} is longer than {max_size} bytes.") }
+  text
+}

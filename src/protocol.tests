@@ -1,0 +1,22 @@
+fn refusal(line: [u8]) -> Text {
+  _ = parse(line) catch e { return e.reason }
+  "accepted"
+}
+
+expect parse(" NEW\tS/M/L  Harbour Sweater ") == :new(["S", "M", "L"], "Harbour Sweater")
+expect parse("# a comment") == :blank
+expect parse("frog it") == :unknown
+
+test "a pattern needs a title, and sizes that can be told apart" {
+  expect refusal("new S/M") == "The title is missing."
+  expect refusal("new S//L Hat") == "The size's name is missing."
+  expect refusal("new S/s Hat") == "Each size needs a name of its own."
+  expect refusal("new S {"x".repeat(201)}") == "The title is longer than 200 bytes."
+  sizes = List.filled_by(21, i => "{i}").join("/")
+  expect refusal("new {sizes} Hat") == "A pattern can have at most 20 sizes."
+}
+
+test "text that a terminal can't show safely is refused" {
+  expect refusal([0xff]) == "A line has to be in UTF-8."
+  expect refusal("new S a\rb") == "A line can't hold control characters."
+}

@@ -1,0 +1,94 @@
+// Handles one connection. A change gets its reply only once it's on disk.
+import codec
+import error
+import net
+import server/listener
+import server/rate
+import ./pattern { Pattern }
+import ./protocol
+import ./reply { Refusal, Reply }
+import ./shelf { Handle }
+
+const max_line_size = 8_192
+
+// Anyone may start a pattern, so each address has a quota.
+const new_patterns = rate.Rate { name: "new patterns", n: 200, per: 24h }
+
+pub const options: listener.Options = listener.Options {
+  idle_timeout: 1h,  // A designer may stop to knit a swatch.
+  request_read_timeout: 10m,
+  shutdown_timeout: 4s,
+  files_per_connection: 0,
+}
+
+type Session { address: u64, handle: Handle? = none }
+
+pub fn handle_connection(edit connection: listener.Connection) {
+  var session = Session { address: connection.source() }
+  connection.send("OK Knitting Rows. Begin with new, open or help.\n")
+  loop {
+    connection.mark_idle()  // A shutdown doesn't wait for a connection that is between requests.
+    line = connection.read_line(max_line_size)
+    answer = session.answer(line) catch e {
+      match e {
+        Refusal(refusal) => Reply { status: :err, message: refusal.reason }
+        error.Error(failure) => not_saved(failure)
+      }
+    }
+
+    reply = answer else continue
+    connection.send(reply.text())
+    if reply.status is :bye { return }
+  }
+}
+
+// A blank line or a comment gets no reply.
+fn Session.answer(edit self, line: [u8]) -> Reply? {
+  match protocol.parse(line) {
+    :blank => none
+    // A stranger may be speaking another protocol, whose later lines mustn't run as commands.
+    :unknown => Reply {
+      status: if @handle is none { :bye } else { :err },
+      message: "That isn't a command. Try help.",
+    }
+    :quit => Reply { status: :bye, message: "Happy knitting." }
+    :new(sizes, title) => @create(Pattern { title, sizes })
+    :open(key) => @open(key)
+  }
+}
+
+fn Session.create(edit self, pattern: Pattern) -> Reply {
+  if not rate.spend(new_patterns, "{@address}", 1) {
+    return Reply { status: :bye, message: "This address has started too many patterns today." }
+  }
+
+  key = codec.hex(Random.bytes(16))
+  @handle = shelf.create(key, pattern)
+  Reply { message: "Started {pattern.title}. To come back to it: open {key}" }
+}
+
+fn Session.open(edit self, key: Str) -> Reply {
+  handle = shelf.open(key) else return Reply { status: :bye, message: "No pattern has that key." }
+  @handle = handle
+  pattern = handle.load()
+  Reply { message: "{pattern.title}, in sizes {pattern.sizes.join("/")}." }
+}
+
+// This ends the connection, so that lines sent after the lost one aren't taken without it.
+fn not_saved(failure: error.Error) -> Reply {
+  Log.line("can't save a change: {failure}")
+  outcome = if failure.had_no_effect() { "wasn't" } else { "may not have been" }
+  Reply { status: :bye, message: "That {outcome} saved. Come back later." }
+}
+
+pub fn send_goodbye(socket: net.Conn, reason: listener.EndReason) {
+  message: Text = match reason {
+    :full => "The server is full."
+    :idle => "You've been away for a while."
+    :draining => "The server is stopping."
+    :too_long => "That line is longer than {max_line_size} bytes."
+    :stopped(_) | :closed | :aborted => return
+  }
+
+  _ = Net.write(socket, Reply { status: :bye, message }.text())
+}
