@@ -1,0 +1,20 @@
+// What a designer writes, with its numbers for every size.
+
+// The most that any number may be, whether it's written or counted.
+pub const max_count = 100_000
+
+pub type Count = Int where 0 <= it <= max_count
+
+// One number for each of the pattern's sizes, in their order.
+pub type Numbers = List<Count>
+
+// How many loops something takes from the left needle, and how many it leaves on the right.
+pub data Loops { uses: Count, makes: Count }
+
+pub data Stitch { name: Text, loops: Loops }
+
+// Something that can be repeated: a stitch, or a group in brackets.
+pub type Motif = stitch(Stitch) | group(List<Run>)
+
+// A motif that's worked a number of times, as in `k12` or `[k2, p2] 5 times`.
+pub data Run { motif: Motif, times: Numbers }
