@@ -1,6 +1,7 @@
 // What a pattern means to someone who knits it. The other modules' claims are stated in these
 // terms. None of this is built, and it shares no function with the code that it judges.
-import ./notation { max_count, Motif, Numbers, Run, Stitch }
+import ./needles { Holder, Needles }
+import ./notation { max_count, Motif, Numbers, Part, Row, Run, Stitch }
 
 pub spec fn number(numbers: Numbers, size: Int) -> Int {
   claim 0 <= result <= max_count
@@ -43,3 +44,74 @@ pub spec fn made(stitches: [Stitch]) -> Int {
 
   stitches.sum(stitch => stitch.loops.makes)
 }
+
+// ## Rows
+// Each `after_` function is none if the knitter would be stuck.
+
+// The stitches that she works for one instruction.
+pub spec fn stitches_of(start: Needles, part: Part, size: Int) -> [Stitch] {
+  match part {
+    :run(run) => repeated(written_out(run.motif, size), number(run.times, size))
+    :fill(motif, leave) => {
+      once = written_out(motif, size)
+      if used(once) == 0 { return [] }
+      repeated(once, (start.ahead - number(leave, size)) / used(once))
+    }
+    :hold(_, _) | :resume(_) => []
+  }
+}
+
+pub spec fn after_part(start: Needles, part: Part, size: Int) -> Needles? {
+  stitches = stitches_of(start, part, size)
+  ahead = start.ahead - used(stitches)
+  behind = start.behind + made(stitches)
+  match part {
+    :run(_) => needles_with(ahead, behind, start.held)
+    :fill(motif, leave) => {
+      once = written_out(motif, size)
+      if not (1 <= used(once) <= max_count and made(once) <= max_count) { return none }
+      if ahead != number(leave, size) { return none }
+      needles_with(ahead, behind, start.held)
+    }
+    :hold(name, counts) => {
+      if start.held.any(holder => holder.name == name) { return none }
+      count = number(counts, size)
+      needles_with(ahead - count, behind, start.held + [Holder { name, count }])
+    }
+    :resume(name) => {
+      at = try start.held.find_where(holder => holder.name == name)
+      needles_with(ahead + start.held[at].count, behind, start.held.without(at))
+    }
+  }
+}
+
+pub spec fn needles_with(ahead: Int, behind: Int, held: [Holder]) -> Needles? {
+  if ahead < 0 or behind < 0 or ahead + behind > max_count or held.size > needles.max_holders {
+    return none
+  }
+
+  Needles { ahead, behind, held }
+}
+
+pub spec fn after_parts(start: Needles, parts: [Part], size: Int) -> Needles? {
+  last = parts.last() else return start
+  after_part(try after_parts(start, parts[..parts.size - 1], size), last, size)
+}
+
+pub spec fn after_row(start: Needles, row: Row, size: Int) -> Needles? {
+  end = try after_parts(start, row.parts, size)
+  if row.kind is not :short and end.ahead != 0 { return none }
+  needles_with(end.behind, end.ahead, end.held)
+}
+
+// All the stitches that she works for these instructions, one by one.
+pub spec fn knitted(start: Needles, parts: [Part], size: Int) -> [Stitch] {
+  last = parts.last() else return []
+  earlier = parts[..parts.size - 1]
+  middle = after_parts(start, earlier, size) else return []
+  knitted(start, earlier, size) + stitches_of(middle, last, size)
+}
+
+pub spec fn set_aside(work: Needles) -> Int { work.held.sum(holder => holder.count) }
+
+pub spec fn all_loops(work: Needles) -> Int { work.ahead + work.behind + set_aside(work) }

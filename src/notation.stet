@@ -18,3 +18,15 @@ pub type Motif = stitch(Stitch) | group(List<Run>)
 
 // A motif that's worked a number of times, as in `k12` or `[k2, p2] 5 times`.
 pub data Run { motif: Motif, times: Numbers }
+
+// One of a row's instructions.
+pub type Part =
+  | run(Run)
+  | fill(motif: Motif, leave: Numbers)  // `k to last 3`, or with nothing left, `k to end`
+  | hold(holder: Text, count: Numbers)  // sets the next stitches aside
+  | resume(holder: Text)                // puts them back on the left needle, to be worked next
+
+// A row and a round are full. A short row turns without having to reach the end.
+pub type RowKind = row | round | short
+
+pub data Row { kind: RowKind, parts: List<Part> }

@@ -1,0 +1,130 @@
+// The live stitches of one size, and what a row does to them.
+import ./by_hand { after_part, after_parts, after_row, all_loops, knitted, made, set_aside, used }
+import ./counting { motif_loops }
+import ./notation { Count, max_count, Part, Row }
+
+pub const max_holders = 50
+
+pub data Holder { name: Text, count: Count }
+
+pub data Needles {
+  ahead: Count = 0,   // on the left needle, and so available
+  behind: Count = 0,  // on the right needle, which between rows is empty unless the last was short
+  held: List<Holder> = [],
+} where ahead + behind <= max_count and held.size <= max_holders
+
+pub type Problem =
+  | missing(Int)                  // The row needs this many more stitches.
+  | left_over(Count)              // A full row stops this far from the end.
+  | uneven(span: Int, unit: Int)  // An open repeat doesn't divide the stitches that it spans.
+  | endless                       // An open repeat uses no stitches.
+  | holder_in_use(Text)
+  | not_held(Text)
+  | too_many_stitches
+  | too_many_holders
+
+pub fn Needles.live(self) -> Count { @ahead + @behind }
+
+// After a failure the needles are partway through the row, so discard them.
+pub fn Needles.work_row(edit self, row: Row, size: Size) {
+  claim succeeds == (after_row(old self, row, size) is not none)
+  claim if succeeds { after_row(old self, row, size) == self }
+
+  spec stitches = knitted(old self, row.parts, size)
+
+  // **Exact rows.** A full row works each available stitch or sets it aside, and no more.
+  claim if succeeds and row.kind is not :short {
+    used(stitches) + set_aside(self) == old @ahead + set_aside(old self) and @behind == 0
+  }
+
+  // **No lost loops.** Loops come and go only by being made and used.
+  claim if succeeds {
+    all_loops(self) == all_loops(old self) - used(stitches) + made(stitches)
+  }
+
+  proof loops_add_up(self, row.parts, size)
+  for at, part in row.parts {
+    invariant after_parts(old self, row.parts[..at], size) == self
+
+    proof stays_stuck(old self, row.parts, at + 1, size)
+    @work_part(part, size) catch :missing(_) {
+      fail Problem.missing(fewest_needed(row.parts[at..], size) - @ahead)
+    }
+  }
+
+  if row.kind is not :short and @ahead > 0 { fail Problem.left_over(@ahead) }
+  @set(@behind, @ahead)  // The needles change hands.
+}
+
+fn Needles.work_part(edit self, part: Part, size: Size) {
+  claim succeeds == (after_part(old self, part, size) is not none)
+  claim if succeeds { after_part(old self, part, size) == self }
+
+  match part {
+    :run(run) => {
+      times = run.times[size]
+      if times == 0 { return }
+      once = motif_loops(run.motif, size) else fail Problem.too_many_stitches
+      @set(@ahead - times * once.uses, @behind + times * once.makes)
+    }
+    :fill(motif, leave) => {
+      once = motif_loops(motif, size) else fail Problem.too_many_stitches
+      span = @ahead - leave[size]
+      if once.uses == 0 { fail Problem.endless }
+      if span < 0 { fail Problem.missing(-span) }
+      if span % once.uses != 0 { fail Problem.uneven(span, once.uses) }
+      @set(leave[size], @behind + span / once.uses * once.makes)
+    }
+    :hold(name, count) => {
+      if @held.any(holder => holder.name == name) { fail Problem.holder_in_use(name) }
+      if @held.size == max_holders { fail Problem.too_many_holders }
+      @set(@ahead - count[size], @behind)
+      @held.push(Holder { name, count: count[size] })
+    }
+    :resume(name) => {
+      at = @held.find_where(holder => holder.name == name) else fail Problem.not_held(name)
+      @set(@ahead + @held[at].count, @behind)
+      _ = @held.remove(at)
+    }
+  }
+}
+
+fn Needles.set(edit self, ahead: Int, behind: Size) {
+  if ahead < 0 { fail Problem.missing(-ahead) }
+  if ahead + behind > max_count { fail Problem.too_many_stitches }
+  self = Needles { ..self, ahead, behind }
+}
+
+// How many stitches these instructions need, up to the next one that takes some back from a holder.
+fn fewest_needed(parts: [Part], size: Size) -> Int {
+  var needed = 0
+  for part in reverse parts {
+    match part {
+      :run(run) if run.times[size] == 0 => {}
+      :run(run) => {
+        once = motif_loops(run.motif, size) else fail Problem.too_many_stitches
+        needed += run.times[size] * once.uses
+      }
+      :fill(_, leave) => needed = max(needed, leave[size])
+      :hold(_, count) => needed += count[size]
+      :resume(_) => needed = 0
+    }
+  }
+
+  needed
+}
+
+proof fn stays_stuck(start: Needles, parts: [Part], count: Int, size: Int) {
+  require 0 <= count <= parts.size
+
+  claim if after_parts(start, parts[..count], size) is none {
+    after_parts(start, parts, size) is none
+  }
+}
+
+proof fn loops_add_up(start: Needles, parts: [Part], size: Int) {
+  claim if after_parts(start, parts, size) is some(end) {
+    end.ahead + set_aside(end) + used(knitted(start, parts, size)) == start.ahead + set_aside(start)
+      and end.behind == start.behind + made(knitted(start, parts, size))
+  }
+}
