@@ -1,7 +1,7 @@
 // What a pattern means to someone who knits it. The other modules' claims are stated in these
 // terms. None of this is built, and it shares no function with the code that it judges.
 import ./needles { Holder, Needles }
-import ./notation { max_count, Motif, Numbers, Part, Row, Run, Stitch }
+import ./notation { max_count, Motif, Numbers, Part, Row, Run, Step, Stitch }
 
 pub spec fn number(numbers: Numbers, size: Int) -> Int {
   claim 0 <= result <= max_count
@@ -101,6 +101,8 @@ pub spec fn after_parts(start: Needles, parts: [Part], size: Int) -> Needles? {
 pub spec fn after_row(start: Needles, row: Row, size: Int) -> Needles? {
   end = try after_parts(start, row.parts, size)
   if row.kind is not :short and end.ahead != 0 { return none }
+  is_bare = start.ahead + start.behind == 0 and end.ahead + end.behind == 0
+  if is_bare and not row.parts.any(part => part is :resume(_)) { return none }
   needles_with(end.behind, end.ahead, end.held)
 }
 
@@ -115,3 +117,41 @@ pub spec fn knitted(start: Needles, parts: [Part], size: Int) -> [Stitch] {
 pub spec fn set_aside(work: Needles) -> Int { work.held.sum(holder => holder.count) }
 
 pub spec fn all_loops(work: Needles) -> Int { work.ahead + work.behind + set_aside(work) }
+
+// ## Pieces
+
+// This is for the steps that a repeat covers, which aren't repeats themselves.
+pub spec fn after_plain_step(start: Needles, step: Step, size: Int) -> Needles? {
+  match step {
+    :cast_on(count) => needles_with(start.ahead + number(count, size), start.behind, start.held)
+    :row(row) => after_row(start, row, size)
+    :note(_) => start
+    :repeat(_) => none
+  }
+}
+
+pub spec fn after_block(start: Needles, block: [Step], size: Int) -> Needles? {
+  last = block.last() else return start
+  after_plain_step(try after_block(start, block[..block.size - 1], size), last, size)
+}
+
+pub spec fn after_passes(start: Needles, block: [Step], passes: Int, size: Int) -> Needles? {
+  if passes <= 0 { return start }
+  after_block(try after_passes(start, block, passes - 1, size), block, size)
+}
+
+pub spec fn after_step(start: Needles, earlier: [Step], step: Step, size: Int) -> Needles? {
+  :repeat(repeat) = step else return after_plain_step(start, step, size)
+  if repeat.last >= earlier.size { return none }
+  after_passes(start, earlier[repeat.first..repeat.last + 1], number(repeat.times, size), size)
+}
+
+pub spec fn after_steps(steps: [Step], size: Int) -> Needles? {
+  last = steps.last() else return Needles {}
+  earlier = steps[..steps.size - 1]
+  after_step(try after_steps(earlier, size), earlier, last, size)
+}
+
+pub spec fn fits(steps: [Step], size_count: Int) -> Bool {
+  every size in 0..size_count { after_steps(steps, size) is not none }
+}

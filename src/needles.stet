@@ -18,12 +18,15 @@ pub type Problem =
   | left_over(Count)              // A full row stops this far from the end.
   | uneven(span: Int, unit: Int)  // An open repeat doesn't divide the stitches that it spans.
   | endless                       // An open repeat uses no stitches.
+  | no_stitches                   // A row has nothing to work on.
   | holder_in_use(Text)
   | not_held(Text)
   | too_many_stitches
   | too_many_holders
 
 pub fn Needles.live(self) -> Count { @ahead + @behind }
+
+pub fn Needles.cast_on(edit self, count: Count) { @set(@ahead + count, @behind) }
 
 // After a failure the needles are partway through the row, so discard them.
 pub fn Needles.work_row(edit self, row: Row, size: Size) {
@@ -43,6 +46,7 @@ pub fn Needles.work_row(edit self, row: Row, size: Size) {
   }
 
   proof loops_add_up(self, row.parts, size)
+  has_stitches = @live() > 0 or row.parts.any(part => part is :resume(_))
   for at, part in row.parts {
     invariant after_parts(old self, row.parts[..at], size) == self
 
@@ -53,6 +57,7 @@ pub fn Needles.work_row(edit self, row: Row, size: Size) {
   }
 
   if row.kind is not :short and @ahead > 0 { fail Problem.left_over(@ahead) }
+  if not has_stitches and @live() == 0 { fail Problem.no_stitches }
   @set(@behind, @ahead)  // The needles change hands.
 }
 

@@ -20,6 +20,10 @@ test "a full row has to use every stitch, and says how far out it is" {
   expect worked(ten, :row, [k(9), :fill(knit, [3]), k(3)]) fails :missing(2)
 }
 
+test "a row needs stitches to work on" {
+  expect worked(Needles {}, :row, [:fill(knit, [0])]) fails :no_stitches
+}
+
 test "an open repeat has to come out even" {
   expect worked(ten, :row, [:fill(decrease, [2]), k(2)]) == Needles { ahead: 6 }
   expect worked(ten, :row, [k(1), :fill(decrease, [0])]) fails :uneven(9, 2)

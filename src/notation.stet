@@ -30,3 +30,9 @@ pub type Part =
 pub type RowKind = row | round | short
 
 pub data Row { kind: RowKind, parts: List<Part> }
+
+// Works some earlier rows again. `first` and `last` are positions among the piece's steps.
+pub data Repeat { first: Size, last: Size, times: Numbers } where first <= last
+
+// One line of a piece. Positions count from 0 in the code, and from 1 for the designer.
+pub type Step = cast_on(Numbers) | row(Row) | repeat(Repeat) | note(Text)

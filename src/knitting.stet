@@ -1,0 +1,109 @@
+// Follows a piece's steps from the first, in one size or in all of them.
+import ./by_hand { after_block, after_passes, after_plain_step, after_step, after_steps, fits }
+import ./needles { Needles, Problem }
+import ./notation { Count, Step }
+
+// Where a repeat went wrong: on which pass, counting from 1, and at which of the steps it covers.
+pub data Pass { number: Int, at: Size }
+
+pub data Mismatch { at: Size, size: Size, pass: Pass? = none, available: Count, problem: Problem }
+
+// Returns the mismatches at the first step that has any, with one for each size that's wrong there.
+pub fn first_mismatches(steps: [Step], size_count: Size) -> List<Mismatch> {
+  claim result.is_empty() == fits(steps, size_count)
+
+  var found = List<Mismatch>()
+  for size in 0..size_count {
+    invariant found.is_empty() == fits(steps, size)
+
+    _ = knit(steps, size) catch mismatch {
+      if found.any(other => other.at < mismatch.at) { continue }
+      found.retain(other => other.at == mismatch.at)
+      found.push(mismatch)
+    }
+  }
+
+  found
+}
+
+pub fn knit(steps: [Step], size: Size) -> Needles {
+  claim succeeds == (after_steps(steps, size) is not none)
+  claim if succeeds { after_steps(steps, size) == result }
+
+  var work = Needles {}
+  for at, step in steps {
+    invariant after_steps(steps[..at], size) == work
+
+    proof steps_stay_stuck(steps, at + 1, size)
+    work_step(edit work, steps[..at], step, size)
+  }
+
+  work
+}
+
+// A repeat is worked pass by pass, since shaping can make a later pass fail where the first fits.
+pub fn work_step(edit work: Needles, earlier: [Step], step: Step, size: Size) {
+  claim succeeds == (after_step(old work, earlier, step, size) is not none)
+  claim if succeeds { after_step(old work, earlier, step, size) == work }
+
+  :repeat(repeat) = step else return work_plain_step(edit work, step, earlier.size, size)
+  block = earlier[repeat.first..repeat.last + 1]
+  for done in 0..repeat.times[size] {
+    invariant after_passes(old work, block, done, size) == work
+
+    proof passes_stay_stuck(old work, block, done + 1, repeat.times[size], size)
+    work_block(edit work, block, size) catch mismatch {
+      pass = Pass { number: done + 1, at: repeat.first + mismatch.at }
+      fail Mismatch { ..mismatch, at: earlier.size, pass }
+    }
+  }
+}
+
+fn work_block(edit work: Needles, block: [Step], size: Size) {
+  claim succeeds == (after_block(old work, block, size) is not none)
+  claim if succeeds { after_block(old work, block, size) == work }
+
+  for at, step in block {
+    invariant after_block(old work, block[..at], size) == work
+
+    proof block_stays_stuck(old work, block, at + 1, size)
+    work_plain_step(edit work, step, at, size)
+  }
+}
+
+fn work_plain_step(edit work: Needles, step: Step, at: Size, size: Size) {
+  claim succeeds == (after_plain_step(old work, step, size) is not none)
+  claim if succeeds { after_plain_step(old work, step, size) == work }
+
+  available = work.ahead
+  match step {
+    :cast_on(count) => work.cast_on(count[size])
+    :row(row) => work.work_row(row, size)
+    :note(_) => {}
+    :repeat(_) => panic("a piece has no repeat inside another")
+  } catch problem {
+    fail Mismatch { at, size, available, problem }
+  }
+}
+
+proof fn steps_stay_stuck(steps: [Step], count: Int, size: Int) {
+  require 0 <= count <= steps.size
+
+  claim if after_steps(steps[..count], size) is none { after_steps(steps, size) is none }
+}
+
+proof fn passes_stay_stuck(start: Needles, block: [Step], fewer: Int, more: Int, size: Int) {
+  require 0 <= fewer <= more
+
+  claim if after_passes(start, block, fewer, size) is none {
+    after_passes(start, block, more, size) is none
+  }
+}
+
+proof fn block_stays_stuck(start: Needles, block: [Step], count: Int, size: Int) {
+  require 0 <= count <= block.size
+
+  claim if after_block(start, block[..count], size) is none {
+    after_block(start, block, size) is none
+  }
+}
