@@ -1,4 +1,5 @@
 // Reads a line of the dialogue as a request.
+import ./notation { Count, max_count }
 import ./reply { Refusal }
 
 const max_sizes = 20
@@ -26,7 +27,7 @@ pub fn parse(bytes: [u8]) -> Request {
   }
 }
 
-fn first_word(text: Str) -> (Str, Str) {
+pub fn first_word(text: Str) -> (Str, Str) {
   (word, rest) = text.trim().cut(' ')
   (word, (rest else "").trim())
 }
@@ -44,12 +45,20 @@ fn parse_sizes(text: Str) -> List<Text> {
   sizes
 }
 
-fn name(text: Str, what: Str) -> Text { bounded(text, what, max_name_size) }
+pub fn name(text: Str, what: Str) -> Text { bounded(text, what, max_name_size) }
 
-fn prose(text: Str, what: Str) -> Text { bounded(text, what, max_prose_size) }
+pub fn prose(text: Str, what: Str) -> Text { bounded(text, what, max_prose_size) }
 
 fn bounded(text: Str, what: Str, max_size: Int) -> Text {
   if text.is_empty() { fail Refusal("The {what} is missing.") }
   if text.size > max_size { fail Refusal("The {what} is longer than {max_size} bytes.") }
   text
+}
+
+pub fn count(text: Str) -> Count {
+  if text.parse_digits(10) is some(number) and Count.of(number) is some(in_range) {
+    return in_range
+  }
+
+  fail Refusal("Expected a number from 0 to {max_count}, and not \"{text.first_bytes(20)}\".")
 }

@@ -1,0 +1,148 @@
+// Reads a step as a designer writes it, such as `row k3, [yo, k2tog] 4/5/6 times, k to end`.
+import scan
+import ./dictionary { Dictionary, name_bytes }
+import ./notation { Count, Motif, Numbers, Part, Repeat, Row, RowKind, Run, Step }
+import ./protocol
+import ./reply { Refusal }
+
+const max_nesting = 16
+const digits = ascii_set("0123456789")
+
+type Reader { input: scan.Scanner, stitches: read Dictionary, size_count: Size }
+
+pub fn read_step(line: Str, stitches: Dictionary, size_count: Size) -> Step {
+  (verb, rest) = protocol.first_word(line)
+  if verb.equals_no_case_ascii("note") { return :note(protocol.prose(rest, "note")) }
+
+  lower = line.lower_ascii()
+  var reader = Reader { input: scan.new(lower), stitches, size_count }
+  step = reader.step()
+  if reader.input.skip_to_token() is not none {
+    fail reader.expected(if step is :row(_) { "a comma" } else { "nothing more" })
+  }
+
+  step
+}
+
+fn Reader.step(edit self) -> Step {
+  if @eat("cast") {
+    @expect_word("on")
+    return :cast_on(@numbers())
+  }
+
+  if @eat("repeat") { return :repeat(@repeat()) }
+  for kind in RowKind.all {
+    if not @eat(kind.name) { continue }
+    var parts: List<Part> = [@part()]
+    while @input.eat_token(",") { parts.push(@part()) }
+    return :row(Row { kind, parts })
+  }
+
+  fail @expected("cast on, row, round, short, repeat or note")
+}
+
+// `steps 5-6 8/9/10 times`, or `step 5 once`.
+fn Reader.repeat(edit self) -> Repeat {
+  if not @eat("step") { @expect_word("steps") }
+  first = @number()
+  last = if @input.eat_token("-") { @number() } else { first }
+  if not (1 <= first <= last) {
+    fail Refusal("Steps count from 1, and the lower comes first.")
+  }
+
+  times = @times() else fail @expected("how many times")
+  Repeat { first: first - 1, last: last - 1, times }
+}
+
+fn Reader.part(edit self) -> Part {
+  if @eat("resume") { return :resume(@holder()) }
+  if @eat("hold") {
+    count = @numbers()
+    @expect_word("as")
+    return :hold(@holder(), count)
+  }
+
+  (motif, times) = @motif_and_times(0)
+  if times is some(given) { return :run(Run { motif, times: given }) }
+  if not @eat("to") { return :run(Run { motif, times: @in_every_size(1) }) }
+  if @eat("end") { return :fill(motif, @in_every_size(0)) }
+  if not @eat("last") { fail @expected("end or last") }
+  leave = @numbers()
+  _ = @eat("sts") or @eat("st")
+  :fill(motif, leave)
+}
+
+fn Reader.holder(edit self) -> Text { protocol.name(@input.eat_word(name_bytes), "holder's name") }
+
+fn Reader.motif_and_times(edit self, depth: Int) -> (Motif, Numbers?) {
+  if @input.eat_token("[") { return (@group("]", depth + 1), @times()) }
+  if @input.eat_token("(") { return (@group(")", depth + 1), @times()) }
+
+  word: Text = @input.eat_word(name_bytes)
+  if word.is_empty() { fail @expected("a stitch") }
+  if word is "hold" | "resume" { fail Refusal("{word} can't go inside brackets.") }
+  if @stitches.get(word) is some(stitch) { return (:stitch(stitch), @times()) }
+
+  stem = dictionary.stem(word)
+  counted =
+    @stitches.get(stem) else fail Refusal("There's no stitch called {word}. Define it with stitch.")
+  (:stitch(counted), @numbers_from(protocol.count(word[stem.size..])))
+}
+
+fn Reader.group(edit self, closing: Str, depth: Int) -> Motif {
+  if depth > max_nesting { fail Refusal("Brackets can be at most {max_nesting} deep.") }
+  var runs = List<Run>()
+  loop {
+    (motif, times) = @motif_and_times(depth)
+    runs.push(Run { motif, times: times else @in_every_size(1) })
+    if @input.eat_token(closing) { return :group(runs) }
+    if not @input.eat_token(",") { fail @expected("a comma or {closing}") }
+  }
+}
+
+fn Reader.times(edit self) -> Numbers? {
+  if @eat("once") { return @in_every_size(1) }
+  if @eat("twice") { return @in_every_size(2) }
+  if not digits.has(try @input.skip_to_token()) { return none }
+  numbers = @numbers()
+  _ = @eat("times")
+  numbers
+}
+
+fn Reader.numbers(edit self) -> Numbers { @numbers_from(@number()) }
+
+// One number stands for every size. Otherwise each size has its own, as in `80/88/96`.
+fn Reader.numbers_from(edit self, first: Count) -> Numbers {
+  var numbers: Numbers = [first]
+  while @input.eat_token("/") { numbers.push(@number()) }
+  if numbers.size == 1 { return @in_every_size(first) }
+  if numbers.size != @size_count {
+    written = numbers.map(number => "{number}").join("/")
+    fail Refusal(
+      "{written} is {numbers.size} numbers, for {@size_count.with_noun("size", "sizes")}."
+    )
+  }
+
+  numbers
+}
+
+fn Reader.number(edit self) -> Count {
+  word: Text = @input.eat_word(digits)
+  if word.is_empty() { fail @expected("a number") }
+  protocol.count(word)
+}
+
+fn Reader.in_every_size(self, number: Count) -> Numbers { List.filled(@size_count, number) }
+
+fn Reader.eat(edit self, word: Str) -> Bool { @input.eat_keyword(word, name_bytes) }
+
+fn Reader.expect_word(edit self, word: Str) {
+  if not @eat(word) { fail @expected("\"{word}\"") }
+}
+
+fn Reader.expected(edit self, what: Str) -> Refusal {
+  rest = @input.eat_until('\n').trim().first_bytes(20)
+  Refusal(
+    if rest.is_empty() { "Expected {what} at the end." } else { "Expected {what} at \"{rest}\"." }
+  )
+}
