@@ -1,5 +1,6 @@
 // These tests run the real main on a simulated network, disk and clock.
-import server/scenarios { checkpoint, power_loss, send_sigterm, start, write_bytes }
+import tasks
+import server/scenarios { checkpoint, power_loss, send_sigterm, set_disk_fault, start, write_bytes }
 
 with scenarios
 
@@ -45,5 +46,44 @@ test "a shutdown doesn't wait for an idle designer" {
     send_sigterm()
     expect since.exit_codes() == [0]
     expect checkpoint().at - since.at < 1000
+  })
+}
+
+test "each designer has her own stitches, and a stranger has none" {
+  with_server(() => {
+    for designer in ["ann", "bea"] { _ = start_hat(designer) }
+    expect send("ann", "stitch MB uses 1 makes 1 make a bobble")
+      == "OK MB uses 1 makes 1 make a bobble"
+    expect send("ann", "stitches").ends_with("  MB uses 1 makes 1 make a bobble\nOK 13 stitches.")
+    expect send("bea", "stitches").ends_with("OK 12 stitches.")
+    expect send("stranger", "stitches") == "ERR First start a pattern with new, or open one."
+  })
+}
+
+test "when two connections change a pattern at once, one is told to open it again" {
+  with_server(() => {
+    key = start_hat("desk-0")
+    _ = send("desk-1", "open {key}")
+    replies = simulate(
+      only: [],
+      () => tasks.map_index(2, i => send("desk-{i}", "stitch x{i} uses 1 makes 1")),
+    )
+
+    stale = "ERR This pattern was changed on another connection. Open it again."
+    loser = replies.find(stale) else panic("both changes were accepted")
+    kept = "x{1 - loser} uses 1 makes 1"
+    expect replies[1 - loser] == "OK {kept}"
+    expect send("desk-{loser}", "stitches") == stale
+    expect send("desk-{loser}", "open {key}\nstitches").ends_with("{kept}\nOK 13 stitches.")
+  })
+}
+
+test "a change that can't be saved ends the connection before the next line" {
+  with_server(() => {
+    key = start_hat("ann")
+    set_disk_fault(:full)
+    expect send("ann", "stitch MB uses 1 makes 1\nstitches")
+      == "BYE That wasn't saved. Come back later."
+    expect send("again", "open {key}\nstitches").ends_with("OK 12 stitches.")
   })
 }

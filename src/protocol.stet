@@ -1,4 +1,5 @@
 // Reads a line of the dialogue as a request.
+import ./dictionary { Definition }
 import ./notation { Count, max_count }
 import ./reply { Refusal }
 
@@ -6,7 +7,16 @@ const max_sizes = 20
 const max_name_size = 40
 const max_prose_size = 200
 
-pub type Request = blank | unknown | quit | new(sizes: List<Text>, title: Text) | open(key: Text)
+pub type Request =
+  | blank
+  | unknown
+  | quit
+  | new(sizes: List<Text>, title: Text)
+  | open(key: Text)
+  | command(Command)
+
+// A request about the pattern that's open.
+pub type Command = define(Definition) | stitches
 
 pub fn parse(bytes: [u8]) -> Request {
   line = (bytes.utf8() else fail Refusal("A line has to be in UTF-8.")).replace("\t", " ")
@@ -23,8 +33,25 @@ pub fn parse(bytes: [u8]) -> Request {
       :new(parse_sizes(sizes), prose(title, "title"))
     }
     ("open", key) => :open(key)
-    else => :unknown
+    else => if parse_command(line) is some(command) { :command(command) } else { :unknown }
   }
+}
+
+fn parse_command(line: Str) -> Command? {
+  (verb, rest) = first_word(line)
+  match (verb.lower_ascii(), rest) {
+    ("stitch", _) => :define(parse_definition(rest))
+    ("stitches", "") => :stitches
+    else => none
+  }
+}
+
+fn parse_definition(text: Str) -> Definition {
+  words = text.words().list()
+  [stitch, "uses", used, "makes", made, ..] = words
+    else fail Refusal("Write it like this: stitch cdd uses 3 makes 1 centered double decrease")
+  meaning = if words.size > 5 { prose(words[5..].join(" "), "meaning") } else { "" }
+  Definition(stitch, count(used), count(made), meaning)
 }
 
 pub fn first_word(text: Str) -> (Str, Str) {

@@ -20,3 +20,9 @@ test "text that a terminal can't show safely is refused" {
   expect refusal([0xff]) == "A line has to be in UTF-8."
   expect refusal("new S a\rb") == "A line can't hold control characters."
 }
+
+test "a stitch is defined by its loops, with or without a meaning" {
+  expect parse("stitch MB uses 1 makes 1") == :command(:define(Definition("MB", 1, 1, "")))
+  expect refusal("stitch MB 1 1").starts_with("Write it like this:")
+  expect refusal("stitch MB uses -1 makes 1") == `Expected a number from 0 to 100000, and not "-1".`
+}

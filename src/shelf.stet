@@ -4,10 +4,11 @@ import server/rules
 import server/saved_state
 import server/store
 import ./pattern { Pattern }
+import ./reply { Refusal }
 
 type KeyHash = [u8; 32]
 
-data Saved { pattern: Pattern }
+data Saved { pattern: Pattern, revision: Int = 0 }
 
 pub type State { patterns: store.Table<KeyHash, Saved> = store.Table() }
 
@@ -19,8 +20,9 @@ pub State is saved_state.Stored {
 
 pub const database = saved_state.Database<State>.new()
 
-// A connection's access to one pattern. The only way to get one is with that pattern's key.
-pub type Handle { key_hash: KeyHash }
+// A connection's access to one pattern, as that connection last saw it. The only way to get one is
+// with the pattern's key.
+pub type Handle { key_hash: KeyHash, revision: Int = 0 }
 
 pub fn create(key: Str, pattern: Pattern) -> Handle {
   key_hash = sha256.sha256(key)
@@ -33,10 +35,34 @@ pub fn create(key: Str, pattern: Pattern) -> Handle {
 
 pub fn open(key: Str) -> Handle? {
   key_hash = sha256.sha256(key)
-  if database.state().patterns.has(key_hash) { Handle { key_hash } } else { none }
+  Handle { key_hash, revision: try database.state().revision(key_hash) }
 }
 
 pub fn Handle.load(self) -> Pattern {
-  saved = database.state().patterns.get(@key_hash) else panic("no pattern is ever removed")
+  state = database.state()
+  @check_is_current(state)
+  saved = state.patterns.get(@key_hash) else panic("a pattern that has a revision is saved")
   saved.pattern
+}
+
+pub fn Handle.save(edit self, pattern: Pattern) {
+  revision = @revision + 1
+  database.change(rules.no_caller(), (state, _) => {
+    @check_is_current(state)
+    state.patterns.put(@key_hash, Saved { pattern, revision })
+  })
+
+  @revision = revision
+}
+
+// A step's or a suggestion's number could mean something else once another connection has made a
+// change.
+fn Handle.check_is_current(self, state: State) {
+  if state.revision(@key_hash) != @revision {
+    fail Refusal("This pattern was changed on another connection. Open it again.")
+  }
+}
+
+fn State.revision(self, key_hash: KeyHash) -> Int? {
+  @patterns.read(key_hash, saved => saved.revision)
 }

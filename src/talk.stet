@@ -1,9 +1,11 @@
 // Handles one connection. A change gets its reply only once it's on disk.
 import codec
+import cores
 import error
 import net
 import server/listener
 import server/rate
+import ./dialogue
 import ./pattern { Pattern }
 import ./protocol
 import ./reply { Refusal, Reply }
@@ -52,8 +54,9 @@ fn Session.answer(edit self, line: [u8]) -> Reply? {
       message: "That isn't a command. Try help.",
     }
     :quit => Reply { status: :bye, message: "Happy knitting." }
-    :new(sizes, title) => @create(Pattern { title, sizes })
+    :new(sizes, title) => @create(Pattern(title, sizes))
     :open(key) => @open(key)
+    :command(command) => @run(command)
   }
 }
 
@@ -72,6 +75,25 @@ fn Session.open(edit self, key: Str) -> Reply {
   @handle = handle
   pattern = handle.load()
   Reply { message: "{pattern.title}, in sizes {pattern.sizes.join("/")}." }
+}
+
+fn Session.run(edit self, command: protocol.Command) -> Reply {
+  edit handle = @handle else fail Refusal("First start a pattern with new, or open one.")
+  before = handle.load()
+
+  // Checking a large piece takes a while, so it's done outside the store's change and off this
+  // core.
+  outcome = cores.compute(() => {
+    var after = copy before
+    reply = dialogue.run(edit after, command)
+    changed: Pattern? = if after == before { none } else { after }
+    (reply, changed)
+  })
+
+  (reply, changed) = outcome
+    else return Reply { status: :bye, message: "The server couldn't get to that." }
+  if changed is some(pattern) { handle.save(pattern) }
+  reply
 }
 
 // This ends the connection, so that lines sent after the lost one aren't taken without it.
