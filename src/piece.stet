@@ -1,0 +1,109 @@
+// One piece of a garment. Its steps change only when all of them fit in every size.
+import server/store
+import ./by_hand { fits }
+import ./knitting { first_mismatches, Mismatch }
+import ./notation { Step }
+import ./reply { Refusal }
+
+pub type Piece {
+  pub readonly name: Text,
+  pub readonly size_count: Size,
+  pub readonly accepted: List<Step> = [],
+  // In repair mode, all the steps as the designer now wants them. One of them doesn't fit.
+  pub readonly draft: List<Step>? = none,
+}
+  // **Accepted steps fit.** This isn't a plain claim on the type, since the store would then test
+  // it on every saved piece before the server could start.
+  claim every method {
+    if is_sound(old self) { is_sound(self) }
+  }
+
+pub Piece is store.Row
+
+spec fn is_sound(piece: Piece) -> Bool { fits(piece.accepted, piece.size_count) }
+
+pub fn Piece.new(name: Str, size_count: Size) -> Piece {
+  claim is_sound(result)
+
+  Piece { name, size_count }
+}
+
+// The steps that the designer is working on.
+pub fn Piece.steps(self) -> [Step] {
+  if @draft is some(draft) { draft } else { @accepted }
+}
+
+pub fn Piece.mismatches(self) -> List<Mismatch> {
+  if @draft is some(draft) { first_mismatches(draft, @size_count) } else { [] }
+}
+
+pub fn Piece.check_not_in_repair(self) {
+  if @draft is not none {
+    fail Refusal("{@name} needs a repair first. Use status to see it, or cancel.")
+  }
+}
+
+// The position of the step that's being repaired.
+pub fn Piece.broken_step(self) -> Size {
+  @mismatches().first()?.at else fail Refusal("There's nothing to repair.")
+}
+
+// ## Editing
+
+pub fn Piece.add(edit self, step: Step) {
+  @check_not_in_repair()
+  @propose(@accepted + [step])
+}
+
+pub fn Piece.change(edit self, at: Size, step: Step) {
+  @check_has_step(at)
+  var steps = copy @steps()
+  steps[at] = step
+  @propose(steps)
+}
+
+pub fn Piece.cancel_repair(edit self) {
+  claim @accepted == old @accepted and @draft is none
+
+  if @draft is none { fail Refusal("There's nothing to cancel.") }
+  @draft = none
+}
+
+fn Piece.check_has_step(self, at: Size) {
+  if at >= @steps().size { fail Refusal("{@name} has no step {at + 1}.") }
+}
+
+// Every edit comes through here.
+fn Piece.propose(edit self, take steps: List<Step>) {
+  // **No false alarms.** Steps that fit are accepted, and any others are kept for repair.
+  claim if succeeds and fits(old steps, @size_count) { @accepted == old steps and @draft is none }
+  claim if succeeds and not fits(old steps, @size_count) {
+    @accepted == old @accepted and @draft == old steps
+  }
+
+  check_repeats(steps)
+  if first_mismatches(steps, @size_count).is_empty() {
+    @accepted = steps
+    @draft = none
+  } else {
+    @draft = steps
+  }
+}
+
+fn check_repeats(steps: [Step]) {
+  for at, step in steps {
+    :repeat(repeat) = step else continue
+    if repeat.last >= at {
+      fail Refusal("Step {at + 1} can only repeat steps before it.")
+    }
+
+    block = steps[repeat.first..repeat.last + 1]
+    if block.any(inner => inner is :cast_on(_) | :repeat(_)) {
+      fail Refusal("Step {at + 1} can't repeat a cast-on or another repeat.")
+    }
+
+    if steps[repeat.first] is not :row(_) or steps[repeat.last] is not :row(_) {
+      fail Refusal("What step {at + 1} repeats has to begin and end with a row.")
+    }
+  }
+}
