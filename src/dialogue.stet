@@ -1,8 +1,11 @@
 // Carries out a command on a pattern. Nothing here waits or saves.
 import ./dictionary { Definition }
+import ./notation { Step }
 import ./pattern { Pattern }
-import ./protocol { Command }
+import ./protocol { Alteration, Command }
+import ./reading
 import ./reply { Reply }
+import ./reports
 
 // If the command is refused, discard the pattern, which may have been partly changed.
 pub fn run(edit pattern: Pattern, command: Command) -> Reply {
@@ -15,8 +18,42 @@ pub fn run(edit pattern: Pattern, command: Command) -> Reply {
       message: "{pattern.stitches.definitions.size} stitches.",
       details: pattern.stitches.definitions.map(definition_text),
     }
+    :piece(name) => {
+      pattern.turn_to(name)
+      status(pattern)
+    }
+    :status => status(pattern)
+    :list => Reply {
+      message: "That's {pattern.piece().name}, of {pattern.pieces.map(piece => piece.name).join(", ")}.",
+      details: reports.listing(pattern.piece()),
+    }
+    :alter(alteration) => {
+      alter(edit pattern, alteration)
+      status(pattern)
+    }
   }
 }
+
+fn alter(edit pattern: Pattern, alteration: Alteration) {
+  match alteration {
+    :add(line) => {
+      step = read_step(pattern, line)
+      pattern.piece().add(step)
+    }
+    :fix(line) => {
+      step = read_step(pattern, line)
+      edit piece = pattern.piece()
+      piece.change(piece.broken_step(), step)
+    }
+    :cancel => pattern.piece().cancel_repair()
+  }
+}
+
+fn read_step(pattern: Pattern, line: Str) -> Step {
+  reading.read_step(line, pattern.stitches, pattern.sizes.size)
+}
+
+fn status(pattern: Pattern) -> Reply { reports.status(pattern.piece(), pattern.sizes) }
 
 fn definition_text(definition: Definition) -> Text {
   stitch = definition.stitch

@@ -36,3 +36,31 @@ pub data Repeat { first: Size, last: Size, times: Numbers } where first <= last
 
 // One line of a piece. Positions count from 0 in the code, and from 1 for the designer.
 pub type Step = cast_on(Numbers) | row(Row) | repeat(Repeat) | note(Text)
+
+// Calls `visit` for each motif that's written in the step, including those inside brackets.
+pub fn Step.each_motif(self, visit: fn(Motif)) {
+  :row(row) = self else return
+  for part in row.parts {
+    match part {
+      :run(Run { motif, .. }) | :fill(motif, _) => motif.each_motif(visit)
+      :hold(_, _) | :resume(_) => {}
+    }
+  }
+}
+
+fn Motif.each_motif(self, visit: fn(Motif)) {
+  visit(self)
+  :group(runs) = self else return
+  for run in runs { run.motif.each_motif(visit) }
+}
+
+pub fn stitch_names(steps: [Step]) -> Set<Text> {
+  var names = Set<Text>()
+  for step in steps {
+    step.each_motif(motif => {
+      if motif is :stitch(stitch) { _ = names.add(stitch.name) }
+    })
+  }
+
+  names
+}

@@ -1,11 +1,16 @@
 // One design, in all of its sizes.
 import server/store
 import ./dictionary { Definition, Dictionary }
+import ./notation { stitch_names }
+import ./piece { Piece }
+import ./reply { Refusal }
 
 pub type Pattern {
   pub readonly title: Text,
   pub readonly sizes: List<Text>,
   pub readonly stitches: Dictionary,
+  pub readonly pieces: List<Piece> = [],
+  pub readonly current: Size? = none,  // the position of the piece that commands apply to
 }
 
 pub Pattern is store.Row
@@ -14,4 +19,30 @@ pub fn Pattern.new(title: Str, sizes: List<Text>) -> Pattern {
   Pattern { title, sizes, stitches: dictionary.standard() }
 }
 
-pub fn Pattern.define(edit self, definition: Definition) { @stitches.define(definition) }
+// A row holds a copy of each of its stitches, so a stitch that's in use can only get a new meaning.
+pub fn Pattern.define(edit self, definition: Definition) {
+  if @stitches.get(definition.stitch.name) is some(known) and known != definition.stitch {
+    for piece in @pieces {
+      if stitch_names(piece.accepted).has(known.name)
+          or stitch_names(piece.steps()).has(known.name) {
+        fail Refusal("{piece.name} uses {known.name}, so only its meaning can change.")
+      }
+    }
+  }
+
+  @stitches.define(definition)
+}
+
+// Turns to the piece with this name, and starts it if there's none.
+pub fn Pattern.turn_to(edit self, name: Str) {
+  if @position(name) is none { @pieces.push(Piece(name, @sizes.size)) }
+  @current = @position(name)
+}
+
+pub fn Pattern.piece(self) -> edit Piece fails Refusal {
+  @pieces[@current else fail Refusal("First name a piece, as in: piece Back")]
+}
+
+fn Pattern.position(self, name: Str) -> Size? {
+  @pieces.find_where(piece => piece.name.equals_no_case_ascii(name))
+}

@@ -2,6 +2,7 @@
 import server/store
 import ./by_hand { fits }
 import ./knitting { first_mismatches, Mismatch }
+import ./needles { Needles }
 import ./notation { Step }
 import ./reply { Refusal }
 
@@ -31,6 +32,13 @@ pub fn Piece.new(name: Str, size_count: Size) -> Piece {
 // The steps that the designer is working on.
 pub fn Piece.steps(self) -> [Step] {
   if @draft is some(draft) { draft } else { @accepted }
+}
+
+// Each size's stitches after the accepted steps.
+pub fn Piece.needles(self) -> List<Needles> {
+  List.filled_by(@size_count, size => knitting.knit(@accepted, size) catch _ {
+    panic("accepted steps fit")
+  })
 }
 
 pub fn Piece.mismatches(self) -> List<Mismatch> {

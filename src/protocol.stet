@@ -15,8 +15,18 @@ pub type Request =
   | open(key: Text)
   | command(Command)
 
-// A request about the pattern that's open.
-pub type Command = define(Definition) | stitches
+// A request about the pattern that's open. Steps stay as text, since reading one takes the
+// pattern's stitches and sizes.
+pub type Command =
+  | define(Definition)
+  | stitches
+  | piece(name: Text)
+  | status
+  | list
+  | alter(Alteration)
+
+// A change to the current piece.
+pub type Alteration = add(step: Text) | fix(step: Text) | cancel
 
 pub fn parse(bytes: [u8]) -> Request {
   line = (bytes.utf8() else fail Refusal("A line has to be in UTF-8.")).replace("\t", " ")
@@ -42,6 +52,12 @@ fn parse_command(line: Str) -> Command? {
   match (verb.lower_ascii(), rest) {
     ("stitch", _) => :define(parse_definition(rest))
     ("stitches", "") => :stitches
+    ("piece", _) => :piece(name(rest, "piece's name"))
+    ("status", "") => :status
+    ("list", "") => :list
+    ("cast" | "row" | "round" | "short" | "repeat" | "note", _) => :alter(:add(line))
+    ("fix", _) => :alter(:fix(rest))
+    ("cancel", "") => :alter(:cancel)
     else => none
   }
 }

@@ -1,7 +1,7 @@
 // What the server says. Only a reply's last line isn't indented, so a client can tell where it
 // ends.
 
-pub type Status = ok | err | bye
+pub type Status = ok | repair | err | bye
 
 pub data Reply { status: Status = :ok, message: Text, details: List<Text> = [] }
 

@@ -1,7 +1,10 @@
-// Pieces in three sizes, for the tests of other modules.
+// Pieces and patterns in three sizes, for the tests of other modules.
+import ./dialogue
 import ./dictionary
 import ./notation { Step }
+import ./pattern { Pattern }
 import ./piece { Piece }
+import ./protocol
 import ./reading
 import ./writing
 
@@ -14,3 +17,23 @@ pub fn piece_of(lines: [Str]) -> Piece {
 }
 
 pub fn lines_of(steps: [Step]) -> List<Text> { steps.map(writing.step_text) }
+
+// Runs a command as a connection does, and returns the reply.
+pub fn say(edit design: Pattern, line: Str) -> Text {
+  var after = copy design
+  request = protocol.parse(line) catch e { return "ERR {e.reason}" }
+  :command(command) = request else panic("that isn't a command for a pattern")
+  reply = dialogue.run(edit after, command) catch e { return "ERR {e.reason}" }
+  design = after
+  reply.text().trim_end()
+}
+
+pub fn pattern_of(lines: [Str]) -> Pattern {
+  var design = Pattern("Vest", ["S", "M", "L"])
+  design.turn_to("Back")
+  for line in lines {
+    expect say(edit design, line).lines().last() is some(last) and last.starts_with("OK")
+  }
+
+  design
+}

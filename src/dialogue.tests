@@ -1,0 +1,46 @@
+import ./samples { pattern_of, say }
+
+test "each step is answered with the stitches that are live and set aside" {
+  var vest = Pattern("Vest", ["S", "M", "L"])
+  expect say(edit vest, "cast on 8") == "ERR First name a piece, as in: piece Back"
+  expect say(edit vest, "piece Back") == "OK Back, 0 steps: 0 sts live."
+  expect say(edit vest, "cast on 8/10/12") == "OK Back, 1 step: 8/10/12 sts live."
+  expect say(edit vest, "row hold 2/2/3 as strap, k to end")
+    == "OK Back, 2 steps: 6/8/9 sts live; set aside: strap 2/2/3."
+  expect say(edit vest, "short p4")
+    == "OK Back, 3 steps: 6/8/9 sts live, with 4 available after the turn; set aside: strap 2/2/3."
+}
+
+test "a mismatch names each size that's wrong, until it's fixed" {
+  var vest = pattern_of(["cast on 8/10/12"])
+  expect say(edit vest, "row k8/11/10") == """
+      2. row k8/11/10
+      M: starts with 10 sts, and needs 1 more.
+      L: starts with 12 sts, and leaves 2 unworked.
+    REPAIR Step 2 of Back doesn't fit. Use fix or cancel.
+    """
+  expect say(edit vest, "row p to end").starts_with("ERR Back needs a repair first.")
+  expect say(edit vest, "fix row k8/10/12") == "OK Back, 2 steps: 8/10/12 sts live."
+  expect say(edit vest, "fix row k1") == "ERR There's nothing to repair."
+}
+
+test "a repeat that runs out says on which pass" {
+  var vest = pattern_of(["cast on 8/10/12", "row ssk, k to last 2, k2tog"])
+  expect say(edit vest, "repeat step 2 3 times")
+    .contains("S: on repeat 3, step 2 starts with 2 sts, and needs 2 more.")
+  expect say(edit vest, "cancel") == "OK Back, 2 steps: 6/8/10 sts live."
+}
+
+test "each piece has its own steps" {
+  var vest = pattern_of(["cast on 8", "piece Left front", "cast on 4", "piece back"])
+  expect say(edit vest, "list") == "  1. cast on 8\nOK That's Back, of Back, Left front."
+}
+
+test "a stitch's loops can't change under a row that uses it, even one that's being repaired" {
+  var vest = pattern_of(["stitch cdd uses 3 makes 1", "cast on 6"])
+  _ = say(edit vest, "row [k{each(0, 1)}, CDD] twice")
+  _ = say(edit vest, "piece Front")
+  expect say(edit vest, "stitch cdd uses 2 makes 1")
+    == "ERR Back uses cdd, so only its meaning can change."
+  expect say(edit vest, "stitch cdd uses 3 makes 1 decrease") == "OK cdd uses 3 makes 1 decrease"
+}

@@ -1,0 +1,75 @@
+// Tells the designer where a piece stands.
+import ./knitting { Mismatch }
+import ./needles { max_holders, Needles }
+import ./notation { max_count, Numbers }
+import ./piece { Piece }
+import ./reply { Reply }
+import ./writing { numbers_text, step_text, stitches_text }
+
+pub fn status(piece: Piece, sizes: [Text]) -> Reply {
+  mismatches = piece.mismatches()
+  first = mismatches.first() else {
+    steps = piece.accepted.size.with_noun("step", "steps")
+    return Reply { message: "{piece.name}, {steps}: {counts_text(piece.needles())}." }
+  }
+
+  var details: List<Text> = ["{first.at + 1}. {step_text(piece.steps()[first.at])}"]
+  for mismatch in mismatches {
+    details.push("{sizes[mismatch.size]}: {mismatch_text(mismatch)}.")
+  }
+
+  Reply {
+    status: :repair,
+    message: "Step {first.at + 1} of {piece.name} doesn't fit. Use fix or cancel.",
+    details,
+  }
+}
+
+pub fn listing(piece: Piece) -> List<Text> {
+  steps = piece.steps()
+  List.filled_by(steps.size, at => "{at + 1}. {step_text(steps[at])}")
+}
+
+fn counts_text(sizes: [Needles]) -> Text {
+  var text = "{stitches_text(sizes.map(work => work.live()))} live"
+  if sizes.any(work => work.behind > 0) {
+    text.add(", with {numbers_text(sizes.map(work => work.ahead))} available after the turn")
+  }
+
+  if sizes.any(work => not work.held.is_empty()) { text.add("; set aside: {held_text(sizes)}") }
+  text
+}
+
+fn held_text(sizes: [Needles]) -> Text {
+  // A repeat that some sizes skip can leave them without one of the holders.
+  names = Set.of(sizes.flat_map(work => work.held.map(holder => holder.name)))
+  entries = names.map(name => {
+    counts: Numbers =
+      sizes.map(work => work.held.first_where(holder => holder.name == name)?.count else 0)
+    "{name} {numbers_text(counts)}"
+  })
+
+  entries.join(", ")
+}
+
+fn mismatch_text(mismatch: Mismatch) -> Text {
+  start = "starts with {stitches_text([mismatch.available])}"
+  problem: Text = match mismatch.problem {
+    :missing(count) => "{start}, and needs {count} more"
+    :left_over(count) => "{start}, and leaves {count} unworked"
+    :uneven(span, unit) => {
+      fewer = span - span % unit
+      would_fit = if fewer == 0 { "{unit}" } else { "{fewer} or {fewer + unit}" }
+      "{start}, and a repeat of {unit} has {span} to fill, where {would_fit} would fit"
+    }
+    :endless => "has a repeat that uses no stitches, and so never ends"
+    :no_stitches => "has no stitches to work"
+    :holder_in_use(name) => "needs the holder {name}, which is already in use"
+    :not_held(name) => "resumes {name}, but nothing is set aside by that name"
+    :too_many_stitches => "has more than {max_count} stitches"
+    :too_many_holders => "needs more than {max_holders} holders"
+  }
+
+  pass = mismatch.pass else return problem
+  "on repeat {pass.number}, step {pass.at + 1} {problem}"
+}
