@@ -40,6 +40,15 @@ fn alter(edit pattern: Pattern, alteration: Alteration) {
       step = read_step(pattern, line)
       pattern.piece().add(step)
     }
+    :change(at, line) => {
+      step = read_step(pattern, line)
+      pattern.piece().change(at, step)
+    }
+    :insert(at, line) => {
+      step = read_step(pattern, line)
+      pattern.piece().insert(at, step)
+    }
+    :delete(at) => pattern.piece().delete(at)
     :fix(line) => {
       step = read_step(pattern, line)
       edit piece = pattern.piece()

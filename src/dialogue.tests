@@ -44,3 +44,18 @@ test "a stitch's loops can't change under a row that uses it, even one that's be
     == "ERR Back uses cdd, so only its meaning can change."
   expect say(edit vest, "stitch cdd uses 3 makes 1 decrease") == "OK cdd uses 3 makes 1 decrease"
 }
+
+test "changing, inserting or deleting a step rechecks the later ones" {
+  var vest = pattern_of(["cast on 8", "row kfb, k to end", "row p to end", "row k9"])
+  (line, broken) =
+    each(("change 1 cast on 8/8/10", 4), ("insert 3 row ssk, k to end", 5), ("delete 2", 3))
+  expect say(edit vest, line).contains("REPAIR Step {broken} of Back doesn't fit.")
+  expect say(edit vest, "fix row k to end").starts_with("OK Back, {broken} steps")
+}
+
+test "a step's number has to exist" {
+  var vest = pattern_of(["cast on 8"])
+  expect say(edit vest, "delete 0") == "ERR Numbering starts at 1."
+  expect say(edit vest, each("delete 2", "change 2 row k8")) == "ERR Back has no step 2."
+  expect say(edit vest, "insert 3 row k8") == "ERR Back has no step 3."
+}

@@ -3,7 +3,7 @@ import server/store
 import ./by_hand { fits }
 import ./knitting { first_mismatches, Mismatch }
 import ./needles { Needles }
-import ./notation { Step }
+import ./notation { Repeat, Step }
 import ./reply { Refusal }
 
 pub type Piece {
@@ -67,6 +67,44 @@ pub fn Piece.change(edit self, at: Size, step: Step) {
   @check_has_step(at)
   var steps = copy @steps()
   steps[at] = step
+  @propose(steps)
+}
+
+// Repeats follow their rows as those move, and take in a step that's inserted among them.
+pub fn Piece.insert(edit self, at: Size, step: Step) {
+  var steps = copy @steps()
+  if at != steps.size { @check_has_step(at) }
+  for edit later in steps[at..] {
+    :repeat(Repeat { first, last, times }) = later else continue
+    if at <= last {
+      later = :repeat(Repeat {
+        first: if at <= first { first + 1 } else { first },
+        last: last + 1,
+        times,
+      })
+    }
+  }
+
+  steps.insert(at, step)
+  @propose(steps)
+}
+
+pub fn Piece.delete(edit self, at: Size) {
+  @check_has_step(at)
+  var steps = copy @steps()
+  _ = steps.remove(at)
+  for edit later in steps[at..] {
+    :repeat(Repeat { first, last, times }) = later else continue
+    if first == at and last == at {
+      fail Refusal("A repeat has nothing but step {at + 1}, so delete that repeat first.")
+    }
+
+    if at <= last {
+      later =
+        :repeat(Repeat { first: if at < first { first - 1 } else { first }, last: last - 1, times })
+    }
+  }
+
   @propose(steps)
 }
 

@@ -26,3 +26,26 @@ test "a repeat covers earlier rows, and any notes between them" {
   range = each("1-2", "2-3", "3", "4-5", "6", "4-99")
   expect back.add(step_of("repeat steps {range} once")) fails Refusal { .. }
 }
+
+const ribbed: List<Text> = ["cast on 4", "row sl4", "row k4", "row p4", "repeat steps 3-4 twice"]
+
+test "a repeat follows its rows when a step is inserted" {
+  var back = piece_of(ribbed.map(line => line[..]))
+  (number, range) = each((2, "4-5"), (3, "4-5"), (4, "3-5"), (5, "3-4"))
+  back.insert(number - 1, step_of("row k2, p2"))
+  expect lines_of(back.accepted)[number - 1] == "row k2, p2"
+  expect lines_of(back.accepted)[5] == "repeat steps {range} twice"
+}
+
+test "a repeat follows its rows when a step is deleted" {
+  var back = piece_of(ribbed.map(line => line[..]))
+  (number, range) = each((2, "steps 2-3"), (3, "step 3"), (4, "step 3"))
+  back.delete(number - 1)
+  expect not lines_of(back.accepted).has(ribbed[number - 1])
+  expect lines_of(back.accepted)[3] == "repeat {range} twice"
+}
+
+test "a repeat's only row can't be deleted" {
+  var back = piece_of(["cast on 4", "row k4", "row p4", "repeat step 2 twice"])
+  expect back.delete(1) fails Refusal { .. }
+}

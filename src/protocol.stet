@@ -26,7 +26,13 @@ pub type Command =
   | alter(Alteration)
 
 // A change to the current piece.
-pub type Alteration = add(step: Text) | fix(step: Text) | cancel
+pub type Alteration =
+  | add(step: Text)
+  | change(at: Size, step: Text)
+  | insert(at: Size, step: Text)
+  | delete(at: Size)
+  | fix(step: Text)
+  | cancel
 
 pub fn parse(bytes: [u8]) -> Request {
   line = (bytes.utf8() else fail Refusal("A line has to be in UTF-8.")).replace("\t", " ")
@@ -56,6 +62,15 @@ fn parse_command(line: Str) -> Command? {
     ("status", "") => :status
     ("list", "") => :list
     ("cast" | "row" | "round" | "short" | "repeat" | "note", _) => :alter(:add(line))
+    ("change", _) => {
+      (number, step) = first_word(rest)
+      :alter(:change(position(number), step))
+    }
+    ("insert", _) => {
+      (number, step) = first_word(rest)
+      :alter(:insert(position(number), step))
+    }
+    ("delete", _) => :alter(:delete(position(rest)))
     ("fix", _) => :alter(:fix(rest))
     ("cancel", "") => :alter(:cancel)
     else => none
@@ -104,4 +119,8 @@ pub fn count(text: Str) -> Count {
   }
 
   fail Refusal("Expected a number from 0 to {max_count}, and not \"{text.first_bytes(20)}\".")
+}
+
+fn position(number: Str) -> Size {
+  Size.of(count(number) - 1) else fail Refusal("Numbering starts at 1.")
 }
