@@ -20,6 +20,7 @@ pub fn run(edit pattern: Pattern, command: Command) -> Reply {
     }
     :piece(name) => {
       pattern.turn_to(name)
+      pattern.check_quotas()
       status(pattern)
     }
     :status => status(pattern)
@@ -29,6 +30,7 @@ pub fn run(edit pattern: Pattern, command: Command) -> Reply {
     }
     :alter(alteration) => {
       alter(edit pattern, alteration)
+      pattern.check_quotas()
       status(pattern)
     }
   }

@@ -59,3 +59,17 @@ test "a step's number has to exist" {
   expect say(edit vest, each("delete 2", "change 2 row k8")) == "ERR Back has no step 2."
   expect say(edit vest, "insert 3 row k8") == "ERR Back has no step 3."
 }
+
+test "a pattern can't grow without limit" {
+  var vest = pattern_of(["cast on 1", "row k1", "row p1"])
+  expect say(edit vest, "repeat steps 2-3 1/1/75000 times")
+    == "ERR With its repeated rows, a piece can have at most 300000 instructions."
+
+  long_row = "row {"k0, ".repeat(9_999)}k1"
+  for _ in 0..2 { expect say(edit vest, long_row).starts_with("OK") }
+  expect say(edit vest, long_row) == "ERR A pattern can have at most 30000 instructions."
+
+  vest = pattern_of([])
+  for i in 2..=50 { expect say(edit vest, "piece {i}").starts_with("OK") }
+  expect say(edit vest, "piece 51") == "ERR A pattern can have at most 50 pieces."
+}

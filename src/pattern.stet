@@ -3,6 +3,7 @@ import server/store
 import ./dictionary { Definition, Dictionary }
 import ./notation { stitch_names }
 import ./piece { Piece }
+import ./quotas { max_pieces, max_steps, max_written, written }
 import ./reply { Refusal }
 
 pub type Pattern {
@@ -41,6 +42,22 @@ pub fn Pattern.turn_to(edit self, name: Str) {
 
 pub fn Pattern.piece(self) -> edit Piece fails Refusal {
   @pieces[@current else fail Refusal("First name a piece, as in: piece Back")]
+}
+
+// A piece in repair counts as the larger of its two versions, so there's always room to cancel.
+pub fn Pattern.check_quotas(self) {
+  if @pieces.size > max_pieces {
+    fail Refusal("A pattern can have at most {max_pieces} pieces.")
+  }
+
+  if @pieces.sum(piece => max(piece.accepted.size, piece.steps().size)) > max_steps {
+    fail Refusal("A pattern can have at most {max_steps} steps.")
+  }
+
+  if @pieces.sum(piece => max(piece.accepted.sum(written), piece.steps().sum(written)))
+      > max_written {
+    fail Refusal("A pattern can have at most {max_written} instructions.")
+  }
 }
 
 fn Pattern.position(self, name: Str) -> Size? {

@@ -4,6 +4,7 @@ import ./by_hand { fits }
 import ./knitting { first_mismatches, Mismatch }
 import ./needles { Needles }
 import ./notation { Repeat, Step }
+import ./quotas
 import ./reply { Refusal }
 
 pub type Piece {
@@ -128,6 +129,12 @@ fn Piece.propose(edit self, take steps: List<Step>) {
   }
 
   check_repeats(steps)
+  if quotas.is_too_long(steps, @size_count) {
+    fail Refusal(
+      "With its repeated rows, a piece can have at most {quotas.max_worked} instructions."
+    )
+  }
+
   if first_mismatches(steps, @size_count).is_empty() {
     @accepted = steps
     @draft = none

@@ -1,0 +1,39 @@
+// Limits on a pattern, which bound the memory that it takes and the time that a check takes.
+import ./notation { Step }
+
+pub const max_pieces = 50
+pub const max_steps = 5_000     // in a pattern
+pub const max_written = 30_000  // in a pattern
+pub const max_worked = 300_000  // in one size of a piece
+
+// Counts instructions as they're written: one for the step, and one for each stitch, pair of
+// brackets, hold and resume in it.
+pub fn written(step: Step) -> Int {
+  :row(row) = step else return 1
+  var count = 1 + row.parts.count(part => part is :hold(_, _) | :resume(_))
+  step.each_motif(_ => { count += 1 })
+  count
+}
+
+// Counts each step's instructions, where a repeat has those of its rows for every pass.
+pub fn worked(steps: [Step], size: Size) -> List<Int> {
+  var counts = List<Int>()
+  for step in steps {
+    count = match step {
+      :repeat(repeat) => 1 + repeat.times[size] * counts[repeat.first..repeat.last + 1].sum()
+      :cast_on(_) | :row(_) | :note(_) => written(step)
+    }
+
+    counts.push(count)
+  }
+
+  counts
+}
+
+pub fn is_too_long(steps: [Step], size_count: Size) -> Bool {
+  for size in 0..size_count {
+    if worked(steps, size).sum() > max_worked { return true }
+  }
+
+  false
+}
