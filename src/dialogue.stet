@@ -4,7 +4,8 @@ import ./notation { Step }
 import ./pattern { Pattern }
 import ./protocol { Alteration, Command }
 import ./reading
-import ./reply { Reply }
+import ./repairs
+import ./reply { Refusal, Reply }
 import ./reports
 
 // If the command is refused, discard the pattern, which may have been partly changed.
@@ -55,6 +56,12 @@ fn alter(edit pattern: Pattern, alteration: Alteration) {
       step = read_step(pattern, line)
       edit piece = pattern.piece()
       piece.change(piece.broken_step(), step)
+    }
+    :pick(at) => {
+      edit piece = pattern.piece()
+      suggestions = repairs.suggest(piece.steps(), piece.mismatches(), piece.size_count)
+      chosen = suggestions.get(at) else fail Refusal("There's no suggestion {at + 1}.")
+      piece.change(chosen.at, chosen.step)
     }
     :cancel => pattern.piece().cancel_repair()
   }

@@ -17,7 +17,9 @@ test "a mismatch names each size that's wrong, until it's fixed" {
       2. row k8/11/10
       M: starts with 10 sts, and needs 1 more.
       L: starts with 12 sts, and leaves 2 unworked.
-    REPAIR Step 2 of Back doesn't fit. Use fix or cancel.
+      pick 1: change 2 row k8/10/12
+      pick 2: change 1 cast on 8/11/10
+    REPAIR Step 2 of Back doesn't fit. Use pick, fix, change or cancel.
     """
   expect say(edit vest, "row p to end").starts_with("ERR Back needs a repair first.")
   expect say(edit vest, "fix row k8/10/12") == "OK Back, 2 steps: 8/10/12 sts live."
@@ -72,4 +74,14 @@ test "a pattern can't grow without limit" {
   vest = pattern_of([])
   for i in 2..=50 { expect say(edit vest, "piece {i}").starts_with("OK") }
   expect say(edit vest, "piece 51") == "ERR A pattern can have at most 50 pieces."
+}
+
+test "picking suggestions carries a change through the later rows, one at a time" {
+  var vest = pattern_of(["cast on 8/10/12", "row k8/10/12", "row bo8/10/12"])
+  expect say(edit vest, "change 1 cast on 8/10/14").contains("REPAIR Step 2 ")
+  expect say(edit vest, "pick 3") == "ERR There's no suggestion 3."
+  expect say(edit vest, "pick 1").contains("REPAIR Step 3 ")
+  expect say(edit vest, "pick 1") == "OK Back, 3 steps: 0 sts live."
+  expect say(edit vest, "list").contains("3. row bo8/10/14")
+  expect say(edit vest, "pick 1") == "ERR There's no suggestion 1."
 }

@@ -32,6 +32,7 @@ pub type Alteration =
   | insert(at: Size, step: Text)
   | delete(at: Size)
   | fix(step: Text)
+  | pick(at: Size)
   | cancel
 
 pub fn parse(bytes: [u8]) -> Request {
@@ -72,6 +73,7 @@ fn parse_command(line: Str) -> Command? {
     }
     ("delete", _) => :alter(:delete(position(rest)))
     ("fix", _) => :alter(:fix(rest))
+    ("pick", _) => :alter(:pick(position(rest)))
     ("cancel", "") => :alter(:cancel)
     else => none
   }

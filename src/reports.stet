@@ -3,6 +3,7 @@ import ./knitting { Mismatch }
 import ./needles { max_holders, Needles }
 import ./notation { max_count, Numbers }
 import ./piece { Piece }
+import ./repairs
 import ./reply { Reply }
 import ./writing { numbers_text, step_text, stitches_text }
 
@@ -18,9 +19,15 @@ pub fn status(piece: Piece, sizes: [Text]) -> Reply {
     details.push("{sizes[mismatch.size]}: {mismatch_text(mismatch)}.")
   }
 
+  suggestions = repairs.suggest(piece.steps(), mismatches, piece.size_count)
+  for index, found in suggestions {
+    details.push("pick {index + 1}: change {found.at + 1} {step_text(found.step)}")
+  }
+
+  choices = if suggestions.is_empty() { "fix, change" } else { "pick, fix, change" }
   Reply {
     status: :repair,
-    message: "Step {first.at + 1} of {piece.name} doesn't fit. Use fix or cancel.",
+    message: "Step {first.at + 1} of {piece.name} doesn't fit. Use {choices} or cancel.",
     details,
   }
 }
