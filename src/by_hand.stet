@@ -155,3 +155,9 @@ pub spec fn after_steps(steps: [Step], size: Int) -> Needles? {
 pub spec fn fits(steps: [Step], size_count: Int) -> Bool {
   every size in 0..size_count { after_steps(steps, size) is not none }
 }
+
+pub spec fn leaves_nothing_aside(steps: [Step], size_count: Int) -> Bool {
+  every size in 0..size_count {
+    after_steps(steps, size) is some(end) and set_aside(end) == 0
+  }
+}

@@ -2,6 +2,7 @@
 import ./dictionary { Definition }
 import ./notation { Step }
 import ./pattern { Pattern }
+import ./piece { Piece, Unfinished }
 import ./protocol { Alteration, Command }
 import ./reading
 import ./repairs
@@ -33,6 +34,20 @@ pub fn run(edit pattern: Pattern, command: Command) -> Reply {
       alter(edit pattern, alteration)
       pattern.check_quotas()
       status(pattern)
+    }
+    :finish => {
+      finish(edit pattern.piece())
+      status(pattern)
+    }
+  }
+}
+
+fn finish(edit piece: Piece) {
+  piece.finish() catch Unfinished(reason) {
+    fail match reason {
+      :empty => Refusal("{piece.name} has no steps yet.")
+      :set_aside =>
+        Refusal("{piece.name} still has stitches set aside: {reports.held_text(piece.needles())}.")
     }
   }
 }

@@ -85,3 +85,20 @@ test "picking suggestions carries a change through the later rows, one at a time
   expect say(edit vest, "list").contains("3. row bo8/10/14")
   expect say(edit vest, "pick 1") == "ERR There's no suggestion 1."
 }
+
+test "a piece can't be finished while even one size has stitches set aside" {
+  var vest = pattern_of(["cast on 8", "row hold 0/0/1 as strap, bo to end"])
+  expect say(edit vest, "finish") == "ERR Back still has stitches set aside: strap 0/0/1."
+  _ = say(edit vest, "row resume strap, bo to end")
+  expect say(edit vest, "finish").ends_with("OK Back, 3 steps, finished: 0 sts live.")
+
+  // A change has to be finished again.
+  expect say(edit vest, "delete 3") == "OK Back, 2 steps: 0 sts live; set aside: strap 0/0/1."
+}
+
+test "a piece can't be finished while it's empty or in repair" {
+  var vest = pattern_of([])
+  expect say(edit vest, "finish") == "ERR Back has no steps yet."
+  for line in ["cast on 8", "row k9"] { _ = say(edit vest, line) }
+  expect say(edit vest, "finish").starts_with("ERR Back needs a repair first.")
+}

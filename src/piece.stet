@@ -1,6 +1,6 @@
 // One piece of a garment. Its steps change only when all of them fit in every size.
 import server/store
-import ./by_hand { fits }
+import ./by_hand { after_steps, fits, leaves_nothing_aside }
 import ./knitting { first_mismatches, Mismatch }
 import ./needles { Needles }
 import ./notation { Repeat, Step }
@@ -13,8 +13,9 @@ pub type Piece {
   pub readonly accepted: List<Step> = [],
   // In repair mode, all the steps as the designer now wants them. One of them doesn't fit.
   pub readonly draft: List<Step>? = none,
+  pub readonly is_finished: Bool = false,
 }
-  // **Accepted steps fit.** This isn't a plain claim on the type, since the store would then test
+  // **Sound pieces.** This isn't a plain claim on the type, since the store would then test
   // it on every saved piece before the server could start.
   claim every method {
     if is_sound(old self) { is_sound(self) }
@@ -22,7 +23,10 @@ pub type Piece {
 
 pub Piece is store.Row
 
-spec fn is_sound(piece: Piece) -> Bool { fits(piece.accepted, piece.size_count) }
+spec fn is_sound(piece: Piece) -> Bool {
+  fits(piece.accepted, piece.size_count)
+    and (not piece.is_finished or leaves_nothing_aside(piece.accepted, piece.size_count))
+}
 
 pub fn Piece.new(name: Str, size_count: Size) -> Piece {
   claim is_sound(result)
@@ -37,6 +41,9 @@ pub fn Piece.steps(self) -> [Step] {
 
 // Each size's stitches after the accepted steps.
 pub fn Piece.needles(self) -> List<Needles> {
+  claim result.size == @size_count
+  claim every size, work in result { after_steps(@accepted, size) == work }
+
   List.filled_by(@size_count, size => knitting.knit(@accepted, size) catch _ {
     panic("accepted steps fit")
   })
@@ -136,6 +143,7 @@ fn Piece.propose(edit self, take steps: List<Step>) {
   }
 
   if first_mismatches(steps, @size_count).is_empty() {
+    @is_finished = false
     @accepted = steps
     @draft = none
   } else {
@@ -159,4 +167,23 @@ fn check_repeats(steps: [Step]) {
       fail Refusal("What step {at + 1} repeats has to begin and end with a row.")
     }
   }
+}
+
+// ## Finishing
+
+pub type Unfinished = empty | set_aside
+
+pub fn Piece.finish(edit self) {
+  // **Finishing.** A piece can be finished exactly when no size has stitches set aside.
+  claim succeeds
+    == (@draft is none
+      and not @accepted.is_empty()
+      and leaves_nothing_aside(@accepted, @size_count))
+  claim @is_finished == (succeeds or old @is_finished)
+  claim @accepted == old @accepted and @draft == old @draft
+
+  @check_not_in_repair()
+  if @accepted.is_empty() { fail Unfinished.empty }
+  if @needles().any(work => work.held.any(holder => holder.count > 0)) { fail Unfinished.set_aside }
+  @is_finished = true
 }

@@ -24,6 +24,7 @@ pub type Command =
   | status
   | list
   | alter(Alteration)
+  | finish
 
 // A change to the current piece.
 pub type Alteration =
@@ -61,6 +62,7 @@ fn parse_command(line: Str) -> Command? {
     ("stitches", "") => :stitches
     ("piece", _) => :piece(name(rest, "piece's name"))
     ("status", "") => :status
+    ("finish", "") => :finish
     ("list", "") => :list
     ("cast" | "row" | "round" | "short" | "repeat" | "note", _) => :alter(:add(line))
     ("change", _) => {

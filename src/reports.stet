@@ -11,7 +11,8 @@ pub fn status(piece: Piece, sizes: [Text]) -> Reply {
   mismatches = piece.mismatches()
   first = mismatches.first() else {
     steps = piece.accepted.size.with_noun("step", "steps")
-    return Reply { message: "{piece.name}, {steps}: {counts_text(piece.needles())}." }
+    stage = if piece.is_finished { ", finished" } else { "" }
+    return Reply { message: "{piece.name}, {steps}{stage}: {counts_text(piece.needles())}." }
   }
 
   var details: List<Text> = ["{first.at + 1}. {step_text(piece.steps()[first.at])}"]
@@ -47,7 +48,7 @@ fn counts_text(sizes: [Needles]) -> Text {
   text
 }
 
-fn held_text(sizes: [Needles]) -> Text {
+pub fn held_text(sizes: [Needles]) -> Text {
   // A repeat that some sizes skip can leave them without one of the holders.
   names = Set.of(sizes.flat_map(work => work.held.map(holder => holder.name)))
   entries = names.map(name => {
