@@ -16,7 +16,10 @@ pub fn read_step(line: Str, stitches: Dictionary, size_count: Size) -> Step {
 
   lower = line.lower_ascii()
   var reader = Reader { input: scan.new(lower), stitches, size_count }
-  step = reader.step()
+  step = reader.step() catch TooDeep(_) {
+    fail Refusal("Brackets can be at most {max_nesting} deep.")
+  }
+
   if reader.input.skip_to_token() is not none {
     fail reader.expected(if step is :row(_) { "a comma" } else { "nothing more" })
   }
@@ -62,7 +65,7 @@ fn Reader.part(edit self) -> Part {
     return :hold(@holder(), count)
   }
 
-  (motif, times) = @motif_and_times(0)
+  (motif, times) = @motif_and_times()
   if times is some(given) { return :run(Run { motif, times: given }) }
   if not @eat("to") { return :run(Run { motif, times: @in_every_size(1) }) }
   if @eat("end") { return :fill(motif, @in_every_size(0)) }
@@ -74,9 +77,9 @@ fn Reader.part(edit self) -> Part {
 
 fn Reader.holder(edit self) -> Text { protocol.name(@input.eat_word(name_bytes), "holder's name") }
 
-fn Reader.motif_and_times(edit self, depth: Int) -> (Motif, Numbers?) {
-  if @input.eat_token("[") { return (@group("]", depth + 1), @times()) }
-  if @input.eat_token("(") { return (@group(")", depth + 1), @times()) }
+fn Reader.motif_and_times(edit self) -> (Motif, Numbers?) {
+  if @input.eat_token("[") { return (@group("]"), @times()) }
+  if @input.eat_token("(") { return (@group(")"), @times()) }
 
   word: Text = @input.eat_word(name_bytes)
   if word.is_empty() { fail @expected("a stitch") }
@@ -89,11 +92,12 @@ fn Reader.motif_and_times(edit self, depth: Int) -> (Motif, Numbers?) {
   (:stitch(counted), @numbers_from(protocol.count(word[stem.size..])))
 }
 
-fn Reader.group(edit self, closing: Str, depth: Int) -> Motif {
-  if depth > max_nesting { fail Refusal("Brackets can be at most {max_nesting} deep.") }
+fn Reader.group(edit self, closing: Str) -> Motif {
+  max_depth max_nesting
+
   var runs = List<Run>()
   loop {
-    (motif, times) = @motif_and_times(depth)
+    (motif, times) = @motif_and_times()
     runs.push(Run { motif, times: times else @in_every_size(1) })
     if @input.eat_token(closing) { return :group(runs) }
     if not @input.eat_token(",") { fail @expected("a comma or {closing}") }

@@ -42,7 +42,8 @@ test "a mistake is refused, with what was wrong" {
   expect echo("row [k2, p2) twice") == `Expected a comma or ] at ") twice".`
   expect echo("row [k to end]") == `Expected a comma or ] at "to end]".`
   expect echo("row [hold 2 as arm]") == "hold can't go inside brackets."
-  expect echo("row {"[".repeat(5_000)}") == "Brackets can be at most 16 deep."
+  expect echo("row {"[".repeat(16)}k{"]".repeat(16)}").starts_with("row [")
+  expect echo("row {"[".repeat(each(17, 5_000))}") == "Brackets can be at most 16 deep."
   expect echo("repeat steps {each("0-1", "3-2")} once")
     == "Steps count from 1, and the lower comes first."
 }

@@ -169,6 +169,7 @@ fn each_number_inside(edit motif: Motif, visit: fn(edit Numbers, Role)) -> Bool 
     :group(runs) => {
       var has_shaping = false
       for edit run in runs {
+        // allow(may-not-terminate): this goes only as deep as the brackets do.
         is_shaping = each_number_inside(edit run.motif, visit)
         visit(edit run.times, Role { is_shaping, is_in_brackets: true })
         has_shaping = has_shaping or is_shaping
