@@ -1,8 +1,9 @@
 // Carries out a command on a pattern. Nothing here waits or saves.
 import ./dictionary { Definition }
+import ./instructions
 import ./notation { Step }
 import ./pattern { Pattern }
-import ./piece { Piece, Unfinished }
+import ./piece { Piece, Printable, Unfinished }
 import ./protocol { Alteration, Command }
 import ./reading
 import ./repairs
@@ -37,9 +38,37 @@ pub fn run(edit pattern: Pattern, command: Command) -> Reply {
     }
     :finish => {
       finish(edit pattern.piece())
-      status(pattern)
+      Reply { ..status(pattern), details: in_every_size(pattern, [pattern.piece().printable()]) }
     }
+    :print(size) => print(pattern, size)
   }
+}
+
+fn print(pattern: Pattern, size_name: Text?) -> Reply {
+  if pattern.pieces.is_empty() { fail Refusal("There are no pieces to print.") }
+  var pieces = List<Printable>()
+  for piece in pattern.pieces { pieces.push(piece.printable()) }
+  wanted = size_name else return Reply {
+    message: "That's {pattern.title} in every size.",
+    details: in_every_size(pattern, pieces),
+  }
+
+  size = pattern.sizes.find_where(name => name.equals_no_case_ascii(wanted))
+    else fail Refusal("The sizes are {pattern.sizes.join("/")}.")
+  Reply {
+    message: "That's {pattern.title} in size {pattern.sizes[size]}.",
+    details: instructions.for_size(pattern, pieces, size),
+  }
+}
+
+fn in_every_size(pattern: Pattern, pieces: [Printable]) -> List<Text> {
+  var lines = List<Text>()
+  for size in 0..pattern.sizes.size {
+    if size > 0 { lines.push("") }
+    lines.append(instructions.for_size(pattern, pieces, size))
+  }
+
+  lines
 }
 
 fn finish(edit piece: Piece) {

@@ -184,6 +184,26 @@ pub fn Piece.finish(edit self) {
 
   @check_not_in_repair()
   if @accepted.is_empty() { fail Unfinished.empty }
-  if @needles().any(work => work.held.any(holder => holder.count > 0)) { fail Unfinished.set_aside }
+  if @has_stitches_aside() { fail Unfinished.set_aside }
   @is_finished = true
+}
+
+// Instructions can only be printed from one of these.
+pub check Printable { pub piece: read Piece }
+
+// This checks every step afresh, so it doesn't rely on what was saved.
+pub fn Piece.printable(self) -> Printable {
+  // **Printing.** A piece is printed exactly when it's finished, no change to it is waiting for a
+  // repair, and in every size all of its rows fit and nothing is left set aside.
+  claim succeeds == (@is_finished and @draft is none and is_sound(self))
+  claim if succeeds { result.piece == self }
+
+  @check_not_in_repair()
+  if not @is_finished { fail Refusal("{@name} isn't finished.") }
+  if @has_stitches_aside() { panic("a finished piece has nothing set aside") }
+  Printable { piece: self }
+}
+
+fn Piece.has_stitches_aside(self) -> Bool {
+  @needles().any(work => work.held.any(holder => holder.count > 0))
 }

@@ -25,6 +25,7 @@ pub type Command =
   | list
   | alter(Alteration)
   | finish
+  | print(size: Text?)
 
 // A change to the current piece.
 pub type Alteration =
@@ -63,6 +64,8 @@ fn parse_command(line: Str) -> Command? {
     ("piece", _) => :piece(name(rest, "piece's name"))
     ("status", "") => :status
     ("finish", "") => :finish
+    ("print", "") => :print(none)
+    ("print", size) => :print(size)
     ("list", "") => :list
     ("cast" | "row" | "round" | "short" | "repeat" | "note", _) => :alter(:add(line))
     ("change", _) => {

@@ -1,0 +1,118 @@
+// Prints finished pieces for a knitter, with the numbers of her size alone.
+import ./knitting
+import ./needles { Needles }
+import ./notation { Motif, Part, Row, Run, Step, stitch_names }
+import ./pattern { Pattern }
+import ./piece { Printable }
+import ./writing { range_text, stitches_text }
+
+pub fn for_size(pattern: Pattern, pieces: [Printable], size: Size) -> List<Text> {
+  var body = List<Text>(), used = Set<Text>()
+  for printable in pieces {
+    steps = printable.piece.accepted
+    body.push("== {printable.piece.name} ==")
+    body.append(piece_lines(steps, size))
+    for step in steps {
+      if step is :row(row) { used.add_all(stitch_names([:row(row_in_size(row, size))])) }
+    }
+  }
+
+  var heading: List<Text> = ["=== {pattern.title}, size {pattern.sizes[size]} ==="]
+  for known in pattern.stitches.definitions {
+    if used.has(known.stitch.name) and not known.meaning.is_empty() {
+      heading.push("{known.stitch.name} = {known.meaning}")
+    }
+  }
+
+  heading + body
+}
+
+fn piece_lines(steps: [Step], size: Size) -> List<Text> {
+  // Repeats differ by size, so each size numbers its own rows.
+  var lines = List<Text>(), work = Needles {}, row_numbers = List<Int>(), next_row = 1
+  for at, step in steps {
+    knitting.work_step(edit work, steps[..at], step, size) catch _ {
+      panic("a printable piece fits")
+    }
+
+    live = stitches_text([work.live()])
+    row_numbers.push(next_row)
+    match step {
+      :cast_on(count) => if count[size] > 0 {
+        lines.push("Cast on {stitches_text([count[size]])}.")
+      }
+      :note(text) => lines.push(text)
+      :row(row) => {
+        label = capitalized("{noun([step])} {next_row}")
+        lines.push("{label}: {row_text(row_in_size(row, size))}. ({live})")
+        next_row += 1
+      }
+      :repeat(repeat) if repeat.times[size] == 0 => {}
+      :repeat(repeat) => {
+        times = repeat.times[size]
+        block = steps[repeat.first..repeat.last + 1]
+        count = times * block.count(inner => inner is :row(_))
+        label = capitalized(range_text(noun(block), next_row, next_row + count - 1))
+        rows = range_text(noun(block), row_numbers[repeat.first], row_numbers[repeat.last])
+        again: Text = if times == 1 { "once more" } else { "another {times} times" }
+        lines.push("{label}: work {rows} {again}. ({live})")
+        next_row += count
+      }
+    }
+  }
+
+  if work.live() > 0 {
+    lines.push("This leaves {stitches_text([work.live()])} on the needle.")
+  }
+
+  lines
+}
+
+fn noun(steps: [Step]) -> Text {
+  if steps.any(step => step is :row(row) and row.kind is not :round) { "row" } else { "round" }
+}
+
+fn capitalized(label: Str) -> Text { label[..1].upper_ascii() + label[1..] }
+
+fn row_text(row: Row) -> Text {
+  var phrases = row.parts.map(part => match part {
+    :run(_) | :fill(_, _) => writing.part_text(part)
+    :hold(holder, count) => "put the next {stitches_text(count)} on holder {holder}"
+    :resume(holder) => "return the sts on holder {holder} to the left needle"
+  })
+
+  if row.kind is :short or phrases.is_empty() { phrases.push("turn") }
+  phrases.join(", ")
+}
+
+// ## One size's row
+// These keep just one size's numbers, and leave out whatever that size works 0 times.
+
+fn row_in_size(row: Row, size: Size) -> Row {
+  Row { kind: row.kind, parts: row.parts.filter_map(part => part_in_size(part, size)) }
+}
+
+fn part_in_size(part: Part, size: Size) -> Part? {
+  match part {
+    :run(run) => :run(try run_in_size(run, size))
+    :fill(motif, leave) => :fill(motif_in_size(motif, size), [leave[size]])
+    :hold(holder, count) => :hold(holder, [count[size]])
+    :resume(_) => part
+  }
+}
+
+fn run_in_size(run: Run, size: Size) -> Run? {
+  motif = motif_in_size(run.motif, size)
+  if run.times[size] == 0 or motif is :group([]) { return none }
+  Run { motif, times: [run.times[size]] }
+}
+
+fn motif_in_size(motif: Motif, size: Size) -> Motif {
+  :group(runs) = motif else return motif
+  var kept = List<Run>()
+  for run in runs {
+    if run_in_size(run, size) is some(sized) { kept.push(sized) }
+  }
+
+  :group(kept)
+}
