@@ -102,3 +102,17 @@ test "a piece can't be finished while it's empty or in repair" {
   for line in ["cast on 8", "row k9"] { _ = say(edit vest, line) }
   expect say(edit vest, "finish").starts_with("ERR Back needs a repair first.")
 }
+
+test "stitches that a repeat sets aside in just one size have to be resumed in just that size" {
+  var vest = pattern_of([
+    "cast on 8",
+    "row hold 2 as tab, k6",
+    "row resume tab, k8",
+    "repeat step 2 0/0/1 times",
+  ])
+  expect say(edit vest, "finish") == "ERR Back still has stitches set aside: tab 0/0/2."
+  expect say(edit vest, "row resume tab, k8")
+    .contains("M: resumes tab, but nothing is set aside by that name.")
+  _ = say(edit vest, "fix repeat step 3 0/0/1 times")
+  expect say(edit vest, "finish").ends_with("OK Back, 5 steps, finished: 8 sts live.")
+}
