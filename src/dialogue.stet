@@ -26,6 +26,10 @@ pub fn run(edit pattern: Pattern, command: Command) -> Reply {
       pattern.check_quotas()
       status(pattern)
     }
+    :discard(name) => {
+      pattern.discard(name)
+      Reply { message: "Discarded {name}." }
+    }
     :status => status(pattern)
     :list => Reply {
       message: "That's {pattern.piece().name}, of {pattern.pieces.map(piece => piece.name).join(", ")}.",

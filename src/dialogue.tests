@@ -116,3 +116,11 @@ test "stitches that a repeat sets aside in just one size have to be resumed in j
   _ = say(edit vest, "fix repeat step 3 0/0/1 times")
   expect say(edit vest, "finish").ends_with("OK Back, 5 steps, finished: 8 sts live.")
 }
+
+test "discarding a piece never turns to a different one" {
+  var vest = pattern_of(["piece Front", "piece Hood", "piece Front", "discard back"])
+  expect say(edit vest, "list") == "OK That's Front, of Front, Hood."
+  expect say(edit vest, "discard Back") == "ERR There's no piece called Back."
+  expect say(edit vest, "discard Front") == "OK Discarded Front."
+  expect say(edit vest, "cast on 8").starts_with("ERR First name a piece")
+}

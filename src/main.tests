@@ -87,3 +87,21 @@ test "a change that can't be saved ends the connection before the next line" {
     expect send("again", "open {key}\nstitches").ends_with("OK 12 stitches.")
   })
 }
+
+test "a pattern is erased only with its key, and is then gone for every connection" {
+  with_server(() => {
+    key = start_hat("ann")
+    expect send("guess", "erase {"0".repeat(32)}") == "BYE No pattern has that key."
+    expect send("laptop", "erase {key}\nopen {key}") == "OK Erased.\nBYE No pattern has that key."
+    expect send("ann", "piece Brim") == "ERR This pattern has been erased."
+  })
+}
+
+test "the steps that help shows can be entered as they are" {
+  with_server(() => {
+    help = send("ann", "help")
+    examples = help.lines().filter(line => line.size - line.trim_start().size == 4)
+    expect send("ann", "new S/M/L Vest\npiece Back\n{examples.join("\n")}")
+      .contains("OK Back, 8 steps")
+  })
+}

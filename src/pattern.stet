@@ -40,6 +40,13 @@ pub fn Pattern.turn_to(edit self, name: Str) {
   @current = @position(name)
 }
 
+pub fn Pattern.discard(edit self, name: Str) {
+  at = @position(name) else fail Refusal("There's no piece called {name}.")
+  _ = @pieces.remove(at)
+  current = @current else return
+  if current == at { @current = none } else if current > at { @current = current - 1 }
+}
+
 pub fn Pattern.piece(self) -> edit Piece fails Refusal {
   @pieces[@current else fail Refusal("First name a piece, as in: piece Back")]
 }

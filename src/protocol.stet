@@ -7,12 +7,39 @@ const max_sizes = 20
 const max_name_size = 40
 const max_prose_size = 200
 
+pub const help = """
+  new S/M/L TITLE         start a pattern in those sizes, and get its key
+  open KEY, erase KEY     come back to a pattern, or remove it for good
+  stitch cdd uses 3 makes 1 MEANING
+                          define a stitch (stitches lists them all)
+  piece NAME              start a piece, or turn back to one (discard NAME removes it)
+  Each of these lines adds a step. Give one number for all sizes, or one for each.
+    cast on 40/44/48
+    row k2, [p2, [yo, k2tog] twice] 2/2/3 times, k to last 2, p2
+    row p to end
+    repeat steps 2-3 4/5/6 times
+    round k10, hold 8/9/10 as sleeve, k to end
+    round resume sleeve, k to end
+    short k12
+    note TEXT
+  change N STEP, insert N STEP, delete N
+                          edit step N, and recheck the later ones
+  pick N, fix STEP, cancel
+                          in repair mode: take a suggestion, retype the step, or go back
+  status, list            show the piece's stitch counts, or its steps
+  finish                  finish the piece, and print it for each size
+  print, print SIZE       print the whole pattern
+  quit
+  """
+
 pub type Request =
   | blank
   | unknown
+  | help
   | quit
   | new(sizes: List<Text>, title: Text)
   | open(key: Text)
+  | erase(key: Text)
   | command(Command)
 
 // A request about the pattern that's open. Steps stay as text, since reading one takes the
@@ -21,6 +48,7 @@ pub type Command =
   | define(Definition)
   | stitches
   | piece(name: Text)
+  | discard(name: Text)
   | status
   | list
   | alter(Alteration)
@@ -46,12 +74,14 @@ pub fn parse(bytes: [u8]) -> Request {
   (verb, rest) = first_word(line)
   if verb.is_empty() or verb.starts_with("#") { return :blank }
   match (verb.lower_ascii(), rest) {
+    ("help", _) => :help
     ("quit", "") => :quit
     ("new", _) => {
       (sizes, title) = first_word(rest)
       :new(parse_sizes(sizes), prose(title, "title"))
     }
     ("open", key) => :open(key)
+    ("erase", key) => :erase(key)
     else => if parse_command(line) is some(command) { :command(command) } else { :unknown }
   }
 }
@@ -62,6 +92,7 @@ fn parse_command(line: Str) -> Command? {
     ("stitch", _) => :define(parse_definition(rest))
     ("stitches", "") => :stitches
     ("piece", _) => :piece(name(rest, "piece's name"))
+    ("discard", _) => :discard(name(rest, "piece's name"))
     ("status", "") => :status
     ("finish", "") => :finish
     ("print", "") => :print(none)

@@ -2,18 +2,38 @@
 import ./knitting { Mismatch }
 import ./needles { max_holders, Needles }
 import ./notation { max_count, Numbers }
+import ./pattern { Pattern }
 import ./piece { Piece }
 import ./repairs
 import ./reply { Reply }
 import ./writing { numbers_text, step_text, stitches_text }
 
+pub fn overview(pattern: Pattern) -> Reply {
+  var details = List<Text>()
+  for at, piece in pattern.pieces {
+    marker = if pattern.current == at { " (current)" } else { "" }
+    details.push(heading(piece) + marker)
+  }
+
+  Reply { message: "{pattern.title}, in sizes {pattern.sizes.join("/")}.", details }
+}
+
+fn heading(piece: Piece) -> Text {
+  stage = if piece.draft is not none {
+    ", in repair"
+  } else if piece.is_finished {
+    ", finished"
+  } else {
+    ""
+  }
+
+  "{piece.name}, {piece.steps().size.with_noun("step", "steps")}{stage}"
+}
+
 pub fn status(piece: Piece, sizes: [Text]) -> Reply {
   mismatches = piece.mismatches()
-  first = mismatches.first() else {
-    steps = piece.accepted.size.with_noun("step", "steps")
-    stage = if piece.is_finished { ", finished" } else { "" }
-    return Reply { message: "{piece.name}, {steps}{stage}: {counts_text(piece.needles())}." }
-  }
+  first = mismatches.first()
+    else return Reply { message: "{heading(piece)}: {counts_text(piece.needles())}." }
 
   var details: List<Text> = ["{first.at + 1}. {step_text(piece.steps()[first.at])}"]
   for mismatch in mismatches {

@@ -38,6 +38,17 @@ pub fn open(key: Str) -> Handle? {
   Handle { key_hash, revision: try database.state().revision(key_hash) }
 }
 
+// Returns whether a pattern had that key.
+pub fn erase(key: Str) -> Bool {
+  key_hash = sha256.sha256(key)
+  database.change(rules.no_caller(), (state, tx) => {
+    tx.allow_when_full()
+    existed = state.patterns.has(key_hash)
+    state.patterns.remove(key_hash)
+    existed
+  })
+}
+
 pub fn Handle.load(self) -> Pattern {
   state = database.state()
   @check_is_current(state)
@@ -58,7 +69,8 @@ pub fn Handle.save(edit self, pattern: Pattern) {
 // A step's or a suggestion's number could mean something else once another connection has made a
 // change.
 fn Handle.check_is_current(self, state: State) {
-  if state.revision(@key_hash) != @revision {
+  latest = state.revision(@key_hash) else fail Refusal("This pattern has been erased.")
+  if latest != @revision {
     fail Refusal("This pattern was changed on another connection. Open it again.")
   }
 }

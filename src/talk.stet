@@ -9,6 +9,7 @@ import ./dialogue
 import ./pattern { Pattern }
 import ./protocol
 import ./reply { Refusal, Reply }
+import ./reports
 import ./shelf { Handle }
 
 const max_line_size = 8_192
@@ -22,6 +23,8 @@ pub const options: listener.Options = listener.Options {
   shutdown_timeout: 4s,
   files_per_connection: 0,
 }
+
+const wrong_key = Reply { status: :bye, message: "No pattern has that key." }
 
 type Session { address: u64, handle: Handle? = none }
 
@@ -53,9 +56,14 @@ fn Session.answer(edit self, line: [u8]) -> Reply? {
       status: if @handle is none { :bye } else { :err },
       message: "That isn't a command. Try help.",
     }
+    :help => Reply {
+      message: "Those are the commands.",
+      details: protocol.help.lines().map(entry => "{entry}"),
+    }
     :quit => Reply { status: :bye, message: "Happy knitting." }
     :new(sizes, title) => @create(Pattern(title, sizes))
     :open(key) => @open(key)
+    :erase(key) => if shelf.erase(key) { Reply { message: "Erased." } } else { wrong_key }
     :command(command) => @run(command)
   }
 }
@@ -71,10 +79,9 @@ fn Session.create(edit self, pattern: Pattern) -> Reply {
 }
 
 fn Session.open(edit self, key: Str) -> Reply {
-  handle = shelf.open(key) else return Reply { status: :bye, message: "No pattern has that key." }
+  handle = shelf.open(key) else return wrong_key
   @handle = handle
-  pattern = handle.load()
-  Reply { message: "{pattern.title}, in sizes {pattern.sizes.join("/")}." }
+  reports.overview(handle.load())
 }
 
 fn Session.run(edit self, command: protocol.Command) -> Reply {
