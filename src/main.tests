@@ -105,3 +105,28 @@ test "the steps that help shows can be entered as they are" {
       .contains("OK Back, 8 steps")
   })
 }
+
+// This runs many times, with a crash, a power loss or a bad disk at each write in turn.
+test "whatever fails, a repair is kept whole or not at all, and a confirmed one is kept" {
+  set_time_limit(120s)
+  with_server(() => {
+    key = start_hat("ann")
+    expect send("ann", "piece Brim\ncast on 8\nrow k8\nchange 1 cast on 8/9").contains("REPAIR")
+    reply = simulate(() => send("ann", "pick 1"))
+
+    after = send("again", "open {key}\nlist")
+    was_saved =
+      after.contains("2 steps (current)") and after.contains("1. cast on 8/9\n  2. row k8/9\n")
+    was_dropped =
+      after.contains("2 steps, in repair") and after.contains("1. cast on 8/9\n  2. row k8\n")
+    expect was_saved or (was_dropped and not reply.starts_with("OK"))
+    if reply.contains("wasn't saved") { expect was_dropped }
+  })
+}
+
+test "one address can start only so many patterns in a day" {
+  with_server(() => {
+    for _ in 0..200 { expect send("ann", "new S Hat").starts_with("OK") }
+    expect send("again", "new S Hat") == "BYE This address has started too many patterns today."
+  })
+}

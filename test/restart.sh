@@ -26,10 +26,14 @@ say() {
 launch
 say 'new S/M Hat' 'OK Started Hat.*'
 key=${reply##* }
+say 'piece Brim' 'OK *'
+say 'cast on 80/90' 'OK *'
+say 'round [k2, p2] to end' 'REPAIR *'
 kill -KILL "$pid"
 wait "$pid" || true
 
 launch
 say "open $key" 'OK Hat, in sizes S/M.'
+say 'pick 1' 'OK Brim, 2 steps: 80/88 sts live.'
 kill -TERM "$pid"
 wait "$pid"
