@@ -1,0 +1,79 @@
+#!/usr/bin/env python3
+"""Runs the largest patterns that the quotas allow, and many designers at once."""
+import os
+import socket
+import subprocess
+import time
+from concurrent.futures import ThreadPoolExecutor
+
+PORT = int(os.environ["PORT"])
+SIZES = "/".join(f"s{i}" for i in range(20))
+slowest = {}
+
+
+class Designer:
+    def __init__(self):
+        self.stream = socket.create_connection(("127.0.0.1", PORT), timeout=120).makefile("rw")
+        self.stream.readline()
+        self.key = self.say(f"new {SIZES} Blanket")[-1].split()[-1]
+        self.say("piece Panel")
+
+    def say(self, line, expected="OK"):
+        began = time.monotonic()
+        print(line, file=self.stream, flush=True)
+        reply = [self.stream.readline()]
+        while reply[-1].startswith(" "):
+            reply.append(self.stream.readline())
+        assert reply[-1].startswith(expected), (line[:80], reply[-1])
+        verb = line.split()[0]
+        slowest[verb] = max(slowest.get(verb, 0), time.monotonic() - began)
+        return reply
+
+
+def most_instructions():
+    ann = Designer()
+    ann.say("cast on 4094")
+    longest = "row " + ",".join("kp" * 2047)
+    for _ in range(7):
+        ann.say(longest)
+    ann.say(longest, "ERR A pattern can have at most 30000 instructions.")
+    ann.say("change 1 cast on 5000", "REPAIR")
+    ann.say("cancel")
+    ann.say("list")
+    ann.say("finish")
+    ann.say(f"open {ann.key}")
+    assert sum("(4094 sts)" in line for line in ann.say("print")) == 7 * 20
+    ann.say(f"erase {ann.key}")
+
+
+def most_repeated_rows():
+    ann = Designer()
+    ann.say("cast on 10")
+    ann.say("row yo, k to end")
+    ann.say("repeat step 2 99989 times", "OK Panel, 3 steps: 100000 sts live.")
+    ann.say("row bo99960", "REPAIR")
+    ann.say("pick 1", "OK Panel, 4 steps: 0 sts live.")
+    ann.say("finish")
+
+
+def small_piece(stitches):
+    ann = Designer()
+    ann.say(f"cast on {stitches}")
+    ann.say(f"row k{stitches + 1}", "REPAIR")
+    ann.say("pick 1")
+    ann.say("finish", f"OK Panel, 2 steps, finished: {stitches} sts live.")
+
+
+command = [os.environ["PROGRAM"], "--listen", f"127.0.0.1:{PORT}"]
+with subprocess.Popen(command, stdout=subprocess.PIPE) as server:
+    try:
+        server.stdout.readline()
+        with ThreadPoolExecutor(102) as pool:
+            jobs = [pool.submit(most_instructions), pool.submit(most_repeated_rows)]
+            jobs += [pool.submit(small_piece, stitches) for stitches in range(10, 110)]
+            for job in jobs:
+                job.result()
+    finally:
+        server.terminate()
+assert server.returncode == 0
+print("slowest:", ", ".join(f"{verb} {seconds:.2f} s" for verb, seconds in slowest.items()))
