@@ -61,10 +61,13 @@ pub fn Pattern.check_quotas(self) {
     fail Refusal("A pattern can have at most {max_steps} steps.")
   }
 
-  if @pieces.sum(piece => max(piece.accepted.sum(written), piece.steps().sum(written)))
-      > max_written {
+  if @instruction_count() > max_written {
     fail Refusal("A pattern can have at most {max_written} instructions.")
   }
+}
+
+pub fn Pattern.instruction_count(self) -> Int {
+  @pieces.sum(piece => max(piece.accepted.sum(written), piece.steps().sum(written)))
 }
 
 fn Pattern.position(self, name: Str) -> Size? {

@@ -49,11 +49,11 @@ pub fn erase(key: Str) -> Bool {
   })
 }
 
-pub fn Handle.load(self) -> Pattern {
+pub fn Handle.read<T: Owned>(self, look: fn(Pattern) -> T) -> T {
   state = database.state()
   @check_is_current(state)
-  saved = state.patterns.get(@key_hash) else panic("a pattern that has a revision is saved")
-  saved.pattern
+  state.patterns.read(@key_hash, saved => look(saved.pattern))
+    else panic("a pattern that has a revision is saved")
 }
 
 pub fn Handle.save(edit self, pattern: Pattern) {

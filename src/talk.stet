@@ -34,10 +34,11 @@ pub fn handle_connection(edit connection: listener.Connection) {
   loop {
     connection.mark_idle()  // A shutdown doesn't wait for a connection that is between requests.
     line = connection.read_line(max_line_size)
-    answer = session.answer(line) catch e {
+    answer = session.answer(edit connection, line) catch e {
       match e {
         Refusal(refusal) => Reply { status: :err, message: refusal.reason }
         error.Error(failure) => not_saved(failure)
+        listener.EndReason(reason) => fail reason
       }
     }
 
@@ -48,7 +49,7 @@ pub fn handle_connection(edit connection: listener.Connection) {
 }
 
 // A blank line or a comment gets no reply.
-fn Session.answer(edit self, line: [u8]) -> Reply? {
+fn Session.answer(edit self, edit connection: listener.Connection, line: [u8]) -> Reply? {
   match protocol.parse(line) {
     :blank => none
     // A stranger may be speaking another protocol, whose later lines mustn't run as commands.
@@ -64,7 +65,7 @@ fn Session.answer(edit self, line: [u8]) -> Reply? {
     :new(sizes, title) => @create(Pattern(title, sizes))
     :open(key) => @open(key)
     :erase(key) => if shelf.erase(key) { Reply { message: "Erased." } } else { wrong_key }
-    :command(command) => @run(command)
+    :command(command) => @run(edit connection, command)
   }
 }
 
@@ -81,12 +82,17 @@ fn Session.create(edit self, pattern: Pattern) -> Reply {
 fn Session.open(edit self, key: Str) -> Reply {
   handle = shelf.open(key) else return wrong_key
   @handle = handle
-  reports.overview(handle.load())
+  handle.read(reports.overview)
 }
 
-fn Session.run(edit self, command: protocol.Command) -> Reply {
+fn Session.run(
+  edit self,
+  edit connection: listener.Connection,
+  command: protocol.Command,
+) -> Reply {
   edit handle = @handle else fail Refusal("First start a pattern with new, or open one.")
-  before = handle.load()
+  connection.reserve_memory(handle.read(pattern => memory_needed(pattern, command)))
+  before = handle.read(pattern => copy pattern)
 
   // Checking a large piece takes a while, so it's done outside the store's change and off this
   // core.
@@ -101,6 +107,12 @@ fn Session.run(edit self, command: protocol.Command) -> Reply {
     else return Reply { status: :bye, message: "The server couldn't get to that." }
   if changed is some(pattern) { handle.save(pattern) }
   reply
+}
+
+// A rough count of bytes. A command holds a few copies of the pattern, or of what it prints.
+fn memory_needed(pattern: Pattern, command: protocol.Command) -> Int {
+  per_size = if command is :finish | :print(_) { 300 } else { 30 }
+  pattern.instruction_count() * (500 + per_size * pattern.sizes.size)
 }
 
 // This ends the connection, so that lines sent after the lost one aren't taken without it.
