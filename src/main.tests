@@ -130,3 +130,17 @@ test "one address can start only so many patterns in a day" {
     expect send("again", "new S Hat") == "BYE This address has started too many patterns today."
   })
 }
+
+const sweater: [u8] = embed "../examples/sweater.txt"
+
+test "the example sweater is accepted, and printed in nine sizes" {
+  with_server(() => {
+    // Replies are held back while more lines are waiting, so this reads on through the pause.
+    whole = scenarios.write_bytes_until("ann", sweater, 10s, reply => reply.is_closed())
+    replies = whole.bytes().utf8_lossy()
+    expect not replies.contains("ERR") and not replies.contains("REPAIR")
+    expect replies.count("=== Harbour Sweater, size") == 9
+    expect replies.contains("15 steps: 148/168/184/202/216/236/252/270/288 sts live")
+    expect replies.ends_with("finished: 0 sts live.\nBYE Happy knitting.\n")
+  })
+}
