@@ -86,33 +86,31 @@ fn row_text(row: Row) -> Text {
 }
 
 // ## One size's row
-// These keep just one size's numbers, and leave out whatever that size works 0 times.
+// These keep just one size's numbers. They leave out whatever that size works 0 times, and the
+// brackets around what it works once.
 
 fn row_in_size(row: Row, size: Size) -> Row {
-  Row { kind: row.kind, parts: row.parts.filter_map(part => part_in_size(part, size)) }
+  Row { kind: row.kind, parts: row.parts.flat_map(part => part_in_size(part, size)) }
 }
 
-fn part_in_size(part: Part, size: Size) -> Part? {
+fn part_in_size(part: Part, size: Size) -> List<Part> {
   match part {
-    :run(run) => :run(try run_in_size(run, size))
-    :fill(motif, leave) => :fill(motif_in_size(motif, size), [leave[size]])
-    :hold(holder, count) => :hold(holder, [count[size]])
-    :resume(_) => part
+    :run(run) => run_in_size(run, size).map(sized => Part.run(sized))
+    :fill(motif, leave) => [:fill(motif_in_size(motif, size), [leave[size]])]
+    :hold(holder, count) => [:hold(holder, [count[size]])]
+    :resume(_) => [part]
   }
 }
 
-fn run_in_size(run: Run, size: Size) -> Run? {
+fn run_in_size(run: Run, size: Size) -> List<Run> {
+  times = run.times[size]
+  if times == 0 { return [] }
   motif = motif_in_size(run.motif, size)
-  if run.times[size] == 0 or motif is :group([]) { return none }
-  Run { motif, times: [run.times[size]] }
+  if motif is :group(runs) and (times == 1 or runs.is_empty()) { return runs }
+  [Run { motif, times: [times] }]
 }
 
 fn motif_in_size(motif: Motif, size: Size) -> Motif {
   :group(runs) = motif else return motif
-  var kept = List<Run>()
-  for run in runs {
-    if run_in_size(run, size) is some(sized) { kept.push(sized) }
-  }
-
-  :group(kept)
+  :group(runs.flat_map(run => run_in_size(run, size)))
 }

@@ -28,6 +28,7 @@ test "each size gets its own numbers, row numbers and abbreviations" {
       Round 5: put the next 2 sts on holder strap, bo to end. (0 sts)
       Round 6: return the sts on holder strap to the left needle, bo2. (0 sts)
     """)
+  expect printed.contains("Row 1: k1, [m1, k1] twice, k to end. (12 sts)")
   expect printed.contains("Rows 3-4: work rows 1-2 once more. (14 sts)")
   expect say(edit vest, "print l") == """
       === Vest, size L ===
