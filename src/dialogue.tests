@@ -71,6 +71,9 @@ test "a pattern can't grow without limit" {
   for _ in 0..2 { expect say(edit vest, long_row).starts_with("OK") }
   expect say(edit vest, long_row) == "ERR A pattern can have at most 30000 instructions."
 
+  vest = pattern_of(["cast on 1", "row hold 1 as tab, resume tab, k1"])
+  expect say(edit vest, "repeat step 2 14000 times").starts_with("ERR With its repeated rows")
+
   vest = pattern_of([])
   for i in 2..=50 { expect say(edit vest, "piece {i}").starts_with("OK") }
   expect say(edit vest, "piece 51") == "ERR A pattern can have at most 50 pieces."
