@@ -13,3 +13,20 @@
 5. A suggested repair makes the row fit in every size, and leaves alone the sizes that were right.
 6. A knitter's instructions have the numbers for her size, and no others.
 7. A change that the server confirmed is never lost, and nobody sees my pattern without its key.
+
+## Other rules
+- Repair mode shows only the first step that doesn't fit. Until every step fits, plain new steps are refused, though `change`, `insert` and `delete` work, and `cancel` drops all of those edits. Other pieces can be worked on meanwhile, and a repair survives a lost connection.
+- A suggestion moves one count by up to 50, and never to 0. That count is in the broken step, the latest repeat or the latest cast-on, with up to three suggestions for each. Later steps may then need repairs of their own. A huge row or piece may get fewer suggestions, or none.
+- A count inside brackets that's the same in all sizes is never suggested to differ by size.
+- A line that gets `ERR` is skipped, and later lines still run. So look for `ERR` after sending a file.
+- Editing a finished piece makes it unfinished.
+- A repeat of steps covers earlier rows and the notes between them, but no cast-on or other repeat. It follows its rows when steps are inserted or deleted, and takes in a step that's inserted among them.
+- While a row uses a stitch, only that stitch's meaning can be redefined. A name can't be another's with digits added, as `k2` is.
+- A holder belongs to one piece, takes one lot of stitches at a time, and is resumed whole. `resume` needs that holder in every size that works the row.
+- A short row can't cross the start of a round. Right and wrong sides aren't tracked.
+- A row with no stitches to work is a mismatch.
+- Names, and the first word of a command, ignore the case of ASCII letters.
+- Once one connection changes a pattern, any other has to `open` it again.
+- The connection closes after a wrong key, an unknown command before a pattern is open, an overlong line, a failed save, or an hour of silence.
+- A pattern has at most 20 sizes, 50 pieces, 500 stitches in its dictionary, 5,000 steps and 30,000 instructions. One size of a piece has at most 100,000 live stitches, 50 holders, and 300,000 instructions with its rows repeated. A step, a stitch or a pair of brackets counts as one instruction, and a hold or a resume as ten.
+- A line has at most 8,192 bytes and 16 levels of brackets. A name has 40 bytes (a stitch's 24), and a title, note or meaning has 200. An address may start 200 patterns a day.
