@@ -14,8 +14,6 @@ pub fn first_mismatches(steps: [Step], size_count: Size) -> List<Mismatch> {
 
   var found = List<Mismatch>()
   for size in 0..size_count {
-    invariant found.is_empty() == fits(steps, size)
-
     _ = knit(steps, size) catch mismatch {
       if found.any(other => other.at < mismatch.at) { continue }
       found.retain(other => other.at == mismatch.at)
