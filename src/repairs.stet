@@ -48,7 +48,7 @@ type Search { steps: List<Step>, at: Size, wrong_sizes: List<WrongSize>, effort:
 
 // The least drastic changes sort first: a number that already differs by size is the likeliest to
 // be wrong, and one that doesn't shape the piece leaves its outline alone.
-data Rank { splits_sizes: Bool, is_shaping: Bool, distance: Int }
+data Rank { was_uniform: Bool, splits_sizes: Bool, is_shaping: Bool, distance: Int }
 
 Rank is Ordered
 
@@ -71,11 +71,13 @@ fn Search.best_steps(edit self) -> List<Step> {
     // A lone increase or decrease has no count to get wrong.
     if role.is_shaping and before.all(number => number == 1) and @steps[@at] is :row(_) { continue }
     for after in @nearest_numbers(slot, before) {
-      splits_sizes = is_uniform(before) and not is_uniform(after)
+      was_uniform = is_uniform(before)
+      splits_sizes = was_uniform and not is_uniform(after)
       if splits_sizes and role.is_in_brackets { continue }  // The sizes would differ in fabric.
       var distance = 0
       for size, number in after { distance += (number - before[size]).abs() }
-      found.push((Rank { splits_sizes, is_shaping: role.is_shaping, distance }, slot, after))
+      rank = Rank { was_uniform, splits_sizes, is_shaping: role.is_shaping, distance }
+      found.push((rank, slot, after))
     }
   }
 

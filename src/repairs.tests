@@ -12,6 +12,11 @@ test "the number that differs by size is suspected first" {
     == ["2. row k3, p14/18/22, ssk, k1", "2. row k3/2/5, p14/19/20, ssk, k1", "1. cast on 20/25/26"]
 }
 
+test "it's still suspected first when every size is out by the same amount" {
+  found = suggested(["cast on 24/27/24", "row k1, [p1, yo, ssk] 6/7/6 times, hold 2 as tab"])
+  expect found[0] == "2. row k1, [p1, yo, ssk] 7/8/7 times, hold 2 as tab"
+}
+
 test "ribbing that doesn't divide gets the cast-ons on each side, and stays the same ribbing" {
   expect suggested(["cast on 80/90/96", "round [k2, p2] to end"])
     == ["1. cast on 80/88/96", "1. cast on 80/92/96"]
