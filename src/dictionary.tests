@@ -1,3 +1,13 @@
+// Every proof takes these counts on trust.
+test "the built-in stitches use and make what they do on the needles" {
+  counts = standard().definitions
+    .map(known => "{known.stitch.name} {known.stitch.loops.uses}>{known.stitch.loops.makes}")
+  expect counts == [
+    "k 1>1", "p 1>1", "sl 1>1", "yo 0>1", "m1 0>1", "kfb 1>2",
+    "k2tog 2>1", "p2tog 2>1", "ssk 2>1", "co 0>1", "pu 0>1", "bo 1>0",
+  ]
+}
+
 test "a stitch is found in either case, and can be redefined" {
   var known = standard()
   known.define(Definition("C4F", 4, 3, ""))

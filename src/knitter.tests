@@ -1,5 +1,6 @@
 // A test knitter, who follows printed instructions one stitch at a time. She has only the text, and
 // shares no code with the server.
+import ./dictionary
 import ./pattern { Pattern }
 import ./samples { pattern_of, say }
 
@@ -10,12 +11,19 @@ type Knitter {
   rows: List<Text> = [],
 }
 
-table loops_of(stitch: Str) -> (Int, Int) {
-  "k" or "p" => (1, 1)
-  "yo"       => (0, 1)
-  "ssk"      => (2, 1)
-  "bo"       => (1, 0)
-  else       => panic("an unknown stitch")
+// How many loops she slips off the left needle for a stitch, and how many more the right one has.
+table loops_of(stitch: Str) -> (Int, Int)? {
+  "k" or "p" or "sl"           => (1, 1)
+  "yo" or "m1" or "co" or "pu" => (0, 1)
+  "kfb"                        => (1, 2)
+  "k2tog" or "p2tog" or "ssk"  => (2, 1)
+  "bo"                         => (1, 0)
+  else                         => none
+}
+
+// The stitch that a word names. The digits in `m1` are part of its name, and those in `k1` aren't.
+fn stitch_in(word: Str) -> Str {
+  if loops_of(word) is none { word.trim_chars(digits) } else { word }
 }
 
 const digits = ascii_set("0123456789")
@@ -55,7 +63,7 @@ fn Knitter.work(edit self, phrase: Str) {
   }
 
   bracket = phrase.find_last(']')
-  end = bracket else phrase.bytes.find_where(c => not c.is_letter()) else phrase.size
+  end = bracket else stitch_in(words[0]).size
   how_often = phrase[end..]
   is_open = how_often.contains(" to ")
   number = numbers_in(how_often).first()
@@ -63,7 +71,7 @@ fn Knitter.work(edit self, phrase: Str) {
   var done = 0
   while (is_open and @left > number) or (not is_open and done < number) {
     if bracket is none {
-      (taken, made) = loops_of(phrase[..end])
+      (taken, made) = loops_of(phrase[..end]) else panic("an unknown stitch")
       expect @left >= taken
       @left -= taken
       @right += made
@@ -107,18 +115,47 @@ fn follow(printed: Str) {
   expect knitter.holders.values().sum() == 0
 }
 
+// A stitch that's added to the dictionary fails this until the knitter has learned it.
+test "the knitter agrees with the counts of every built-in stitch" {
+  for known in dictionary.standard().definitions {
+    var vest =
+      pattern_of(["cast on 12", "short k1, {known.stitch.name} 1/2/3 times", "row p to end"])
+    expect say(edit vest, "finish").ends_with(" live.")
+    for size in ["S", "M", "L"] {
+      printed = say(edit vest, "print {size}")
+      expect printed.contains("Row 1: k1, {known.stitch.name}")
+      follow(printed)
+    }
+  }
+}
+
 // ## Generated dialogues
 
 type Small = Int where 0 <= it <= 4
-type Shape = plain | lace | increase | decrease | exact | short | hold | resume | repeat | cast_on
+
+type Shape =
+  | plain
+  | panel
+  | lace
+  | increase
+  | decrease
+  | exact
+  | short
+  | hold
+  | resume
+  | repeat
+  | cast_on
+
 type Action = add | change(Small) | insert(Small) | delete(Small)
-data Move { action: Action, shape: Shape, a: [Small; 3], b: [Small; 3] }
+type BuiltIn = k | p | sl | yo | m1 | kfb | k2tog | p2tog | ssk | co | pu | bo
+data Move { action: Action, shape: Shape, stitch: BuiltIn, a: [Small; 3], b: [Small; 3] }
 
 fn Move.line(self) -> Text {
   a = "{@a[0]}/{@a[1]}/{@a[2]}"
   b = "{@b[0]}/{@b[1]}/{@b[2]}"
   step: Text = match @shape {
     :plain => "round k to last {a} , p {a}"
+    :panel => "row {@stitch.name} {a} , [k, [{@stitch.name}] {b} times] twice, k to end"
     :lace => "row [p {a} , [yo, ssk] {b} times] to end"
     :increase => "row [k, yo {a} ] {b} times, k to end"
     :decrease => "row bo {a} , ssk {b} times, k to end"
