@@ -101,7 +101,7 @@ These hold for any steps, once they've been read. src/by_hand.stet says what it 
 |-|-|
 | main, talk, shelf | The listener, one connection, and the saved patterns |
 | protocol, dialogue, reports, reply | Requests, carrying them out, and what's said back |
-| pattern, piece, dictionary, quotas | A design, and the rules for changing it |
+| pattern, piece, renumbering, dictionary, quotas | A design, and the rules for changing it |
 | notation, reading, writing | Steps as data, and as text |
 | counting, needles, knitting | Checking a repeat, a row and a piece |
 | repairs, instructions | Suggestions, and what's printed for knitters |

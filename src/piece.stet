@@ -3,8 +3,9 @@ import server/store
 import ./by_hand { after_steps, fits, leaves_nothing_aside }
 import ./knitting { first_mismatches, Mismatch }
 import ./needles { Needles }
-import ./notation { Repeat, Step }
+import ./notation { Step }
 import ./quotas
+import ./renumbering
 import ./reply { Refusal }
 
 pub type Piece {
@@ -78,42 +79,14 @@ pub fn Piece.change(edit self, at: Size, step: Step) {
   @propose(steps)
 }
 
-// Repeats follow their rows as those move, and take in a step that's inserted among them.
 pub fn Piece.insert(edit self, at: Size, step: Step) {
-  var steps = copy @steps()
-  if at != steps.size { @check_has_step(at) }
-  for edit later in steps[at..] {
-    :repeat(Repeat { first, last, times }) = later else continue
-    if at <= last {
-      later = :repeat(Repeat {
-        first: if at <= first { first + 1 } else { first },
-        last: last + 1,
-        times,
-      })
-    }
-  }
-
-  steps.insert(at, step)
-  @propose(steps)
+  if at != @steps().size { @check_has_step(at) }
+  @propose(renumbering.inserted(@steps(), at, step))
 }
 
 pub fn Piece.delete(edit self, at: Size) {
   @check_has_step(at)
-  var steps = copy @steps()
-  _ = steps.remove(at)
-  for edit later in steps[at..] {
-    :repeat(Repeat { first, last, times }) = later else continue
-    if first == at and last == at {
-      fail Refusal("A repeat has nothing but step {at + 1}, so delete that repeat first.")
-    }
-
-    if at <= last {
-      later =
-        :repeat(Repeat { first: if at < first { first - 1 } else { first }, last: last - 1, times })
-    }
-  }
-
-  @propose(steps)
+  @propose(renumbering.deleted(@steps(), at))
 }
 
 pub fn Piece.cancel_repair(edit self) {

@@ -45,6 +45,20 @@ test "a repeat follows its rows when a step is deleted" {
   expect lines_of(back.accepted)[3] == "repeat {range} twice"
 }
 
+test "deleting a repeat's first or last row leaves the notes beside it outside the repeat" {
+  var back = piece_of([
+    "cast on 4",
+    "row k4",
+    "note Turn.",
+    "note Count.",
+    "row p4",
+    "repeat steps 2-5 twice",
+  ])
+  (number, range) = each((2, "step 4"), (3, "steps 2-4"), (5, "step 2"))
+  back.delete(number - 1)
+  expect lines_of(back.accepted)[4] == "repeat {range} twice"
+}
+
 test "a repeat's only row can't be deleted" {
   var back = piece_of(["cast on 4", "row k4", "row p4", "repeat step 2 twice"])
   expect back.delete(1) fails Refusal { .. }
