@@ -1,6 +1,7 @@
 // One piece of a garment. Its steps change only when all of them fit in every size.
 import server/store
 import ./by_hand { after_steps, fits, leaves_nothing_aside }
+import ./editing { Edit, has_proper_repeats, is_allowed, is_made, may_stand_at }
 import ./knitting { first_mismatches, Mismatch }
 import ./needles { Needles }
 import ./notation { Step }
@@ -21,16 +22,31 @@ pub type Piece {
   claim every method {
     if is_sound(old self) { is_sound(self) }
   }
+  claim every method { @name == old @name and @size_count == old @size_count }
+  // A refusal changes nothing.
+  claim every method {
+    if fails { self == old self }
+  }
+  // However many edits a repair takes, there's the last version that fitted to go back to.
+  claim every method {
+    if @draft is not none {
+      @accepted == old @accepted and @is_finished == old @is_finished
+    }
+  }
 
 pub Piece is store.Row
 
-spec fn is_sound(piece: Piece) -> Bool {
+pub spec fn is_sound(piece: Piece) -> Bool {
   fits(piece.accepted, piece.size_count)
+    and has_proper_repeats(piece.accepted)
+    and (if piece.draft is some(draft) {
+      has_proper_repeats(draft) and not fits(draft, piece.size_count)
+    })
     and (not piece.is_finished or leaves_nothing_aside(piece.accepted, piece.size_count))
 }
 
 pub fn Piece.new(name: Str, size_count: Size) -> Piece {
-  claim is_sound(result)
+  claim is_sound(result) and result.size_count == size_count
 
   Piece { name, size_count }
 }
@@ -67,12 +83,34 @@ pub fn Piece.broken_step(self) -> Size {
 
 // ## Editing
 
+// The piece has the steps that were asked for. It's in repair exactly if they don't fit, and
+// otherwise has to be finished again.
+pub spec fn is_edited(wanted: Edit, before: Piece, after: Piece) -> Bool {
+  is_made(wanted, before.steps(), after.steps())
+    and (after.draft is none) == fits(after.steps(), before.size_count)
+    and (if after.draft is none { not after.is_finished })
+}
+
+// Counting instructions for the quota is only tested.
+pub spec fn is_over_quota() -> Bool { quotas.is_too_long returned true }
+
 pub fn Piece.add(edit self, step: Step) {
+  spec wanted = Edit.insert(old @accepted.size, step)
+
+  claim if is_sound(old self) {
+    succeeds == (old @draft is none and is_allowed(old @accepted, wanted) and not is_over_quota())
+  }
+
+  claim if is_sound(old self) and succeeds { is_edited(wanted, old self, self) }
+
   @check_not_in_repair()
   @propose(@accepted + [step])
 }
 
 pub fn Piece.change(edit self, at: Size, step: Step) {
+  claim succeeds == (is_allowed((old self).steps(), :change(at, step)) and not is_over_quota())
+  claim if succeeds { is_edited(:change(at, step), old self, self) }
+
   @check_has_step(at)
   var steps = copy @steps()
   steps[at] = step
@@ -80,17 +118,30 @@ pub fn Piece.change(edit self, at: Size, step: Step) {
 }
 
 pub fn Piece.insert(edit self, at: Size, step: Step) {
+  claim if is_sound(old self) {
+    succeeds == (is_allowed((old self).steps(), :insert(at, step)) and not is_over_quota())
+  }
+
+  claim if succeeds { is_edited(:insert(at, step), old self, self) }
+
   if at != @steps().size { @check_has_step(at) }
   @propose(renumbering.inserted(@steps(), at, step))
 }
 
 pub fn Piece.delete(edit self, at: Size) {
+  claim if is_sound(old self) {
+    succeeds == (is_allowed((old self).steps(), :delete(at)) and not is_over_quota())
+  }
+
+  claim if is_sound(old self) and succeeds { is_edited(:delete(at), old self, self) }
+
   @check_has_step(at)
   @propose(renumbering.deleted(@steps(), at))
 }
 
 pub fn Piece.cancel_repair(edit self) {
-  claim @accepted == old @accepted and @draft is none
+  claim succeeds == (old @draft is not none)
+  claim @accepted == old @accepted and @draft is none and @is_finished == old @is_finished
 
   if @draft is none { fail Refusal("There's nothing to cancel.") }
   @draft = none
@@ -102,7 +153,13 @@ fn Piece.check_has_step(self, at: Size) {
 
 // Every edit comes through here.
 fn Piece.propose(edit self, take steps: List<Step>) {
-  // **No false alarms.** Steps that fit are accepted, and any others are kept for repair.
+  // **No false alarms.** Only a misplaced repeat or the quota gets steps refused. Otherwise they're
+  // accepted if they fit, and kept for repair if they don't.
+  claim succeeds == (has_proper_repeats(old steps) and not is_over_quota())
+  claim before quotas.is_too_long(counted, size_count) {
+    counted == old steps and size_count == old @size_count
+  }
+
   claim if succeeds and fits(old steps, @size_count) { @accepted == old steps and @draft is none }
   claim if succeeds and not fits(old steps, @size_count) {
     @accepted == old @accepted and @draft == old steps
@@ -125,6 +182,8 @@ fn Piece.propose(edit self, take steps: List<Step>) {
 }
 
 fn check_repeats(steps: [Step]) {
+  claim succeeds == has_proper_repeats(steps)
+
   for at, step in steps {
     :repeat(repeat) = step else continue
     if repeat.last >= at {
@@ -168,7 +227,11 @@ pub check Printable { pub piece: read Piece }
 pub fn Piece.printable(self) -> Printable {
   // **Printing.** A piece is printed exactly when it's finished, no change to it is waiting for a
   // repair, and in every size all of its rows fit and nothing is left set aside.
-  claim succeeds == (@is_finished and @draft is none and is_sound(self))
+  claim succeeds
+    == (@is_finished
+      and @draft is none
+      and fits(@accepted, @size_count)
+      and leaves_nothing_aside(@accepted, @size_count))
   claim if succeeds { result.piece == self }
 
   @check_not_in_repair()
