@@ -1,9 +1,12 @@
 // Carries out a command on a pattern. Nothing here waits or saves.
+import ./commands {
+  asked_edit, is_altered, is_ready_to_print, may_alter, may_finish, spares_the_rest,
+}
 import ./dictionary { Definition }
 import ./instructions
 import ./notation { Step }
 import ./pattern { Pattern }
-import ./piece { Piece, Printable, Unfinished }
+import ./piece { is_over_quota, Piece, Printable, Unfinished }
 import ./protocol { Alteration, Command }
 import ./reading
 import ./repairs
@@ -12,6 +15,32 @@ import ./reports
 
 // If the command is refused, discard the pattern, which may have been partly changed.
 pub fn run(edit pattern: Pattern, command: Command) -> Reply {
+  // **Sound patterns.** After any command, every piece's accepted steps fit in all of the pattern's
+  // sizes.
+  claim if (old pattern).is_sound() { pattern.is_sound() }
+
+  // **One piece at a time.** A command leaves alone whatever it isn't about.
+  claim if succeeds { spares_the_rest(command, old pattern, pattern) }
+
+  // **Edits.** An edit is made as it was asked for, and only a quota can stop one that's allowed.
+  claim if (old pattern).is_sound()
+      and command is :alter(alteration)
+      and asked_edit(old pattern, alteration) returns some(wanted) {
+    succeeds
+        == (may_alter(old pattern, alteration, wanted)
+          and not is_over_quota()
+          and not Pattern.check_quotas failed _)
+      and (if succeeds { is_altered(wanted, old pattern, pattern) })
+  }
+
+  // **Finishing.** It takes steps, no repair, and nothing set aside in any of the pattern's sizes.
+  claim if (old pattern).is_sound() and command is :finish { succeeds == may_finish(old pattern) }
+
+  // **Printing.** Even for one size, every piece has to be ready in all of them.
+  claim if (old pattern).is_sound() and command is :print(size) {
+    succeeds == is_ready_to_print(old pattern, size)
+  }
+
   match command {
     :define(definition) => {
       pattern.define(definition)
@@ -86,6 +115,11 @@ fn finish(edit piece: Piece) {
 }
 
 fn alter(edit pattern: Pattern, alteration: Alteration) {
+  claim if (old pattern).is_sound() and asked_edit(old pattern, alteration) returns some(wanted) {
+    succeeds == (may_alter(old pattern, alteration, wanted) and not is_over_quota())
+      and (if succeeds { is_altered(wanted, old pattern, pattern) })
+  }
+
   match alteration {
     :add(line) => {
       step = read_step(pattern, line)

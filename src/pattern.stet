@@ -16,7 +16,15 @@ pub type Pattern {
 
 pub Pattern is store.Row
 
+// Every piece is sound, and is checked in as many sizes as the pattern has.
+pub spec fn Pattern.is_sound(self) -> Bool {
+  (every member in @pieces { member.size_count == @sizes.size and piece.is_sound(member) })
+    and (if @current is some(at) { at < @pieces.size })
+}
+
 pub fn Pattern.new(title: Str, sizes: List<Text>) -> Pattern {
+  claim result.is_sound() and result.sizes == sizes
+
   Pattern { title, sizes, stitches: dictionary.standard() }
 }
 

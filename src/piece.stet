@@ -92,7 +92,7 @@ pub spec fn is_edited(wanted: Edit, before: Piece, after: Piece) -> Bool {
 }
 
 // Counting instructions for the quota is only tested.
-pub spec fn is_over_quota() -> Bool { quotas.is_too_long returned true }
+pub spec fn is_over_quota() -> Bool { check_length failed _ }
 
 pub fn Piece.add(edit self, step: Step) {
   spec wanted = Edit.insert(old @accepted.size, step)
@@ -156,7 +156,7 @@ fn Piece.propose(edit self, take steps: List<Step>) {
   // **No false alarms.** Only a misplaced repeat or the quota gets steps refused. Otherwise they're
   // accepted if they fit, and kept for repair if they don't.
   claim succeeds == (has_proper_repeats(old steps) and not is_over_quota())
-  claim before quotas.is_too_long(counted, size_count) {
+  claim before check_length(counted, size_count) {
     counted == old steps and size_count == old @size_count
   }
 
@@ -166,18 +166,21 @@ fn Piece.propose(edit self, take steps: List<Step>) {
   }
 
   check_repeats(steps)
-  if quotas.is_too_long(steps, @size_count) {
-    fail Refusal(
-      "With its repeated rows, a piece can have at most {quotas.max_worked} instructions."
-    )
-  }
-
+  check_length(steps, @size_count)
   if first_mismatches(steps, @size_count).is_empty() {
     @is_finished = false
     @accepted = steps
     @draft = none
   } else {
     @draft = steps
+  }
+}
+
+fn check_length(steps: [Step], size_count: Size) {
+  if quotas.is_too_long(steps, size_count) {
+    fail Refusal(
+      "With its repeated rows, a piece can have at most {quotas.max_worked} instructions."
+    )
   }
 }
 

@@ -1,0 +1,97 @@
+// What each command may do to a pattern. These are the terms of the claims on `dialogue.run`.
+import ./by_hand { fits, leaves_nothing_aside }
+import ./editing { Edit, is_allowed }
+import ./notation { Step }
+import ./pattern { Pattern }
+import ./piece { is_edited, Piece }
+import ./protocol { Alteration, Command }
+import ./reading { read_step }
+import ./repairs
+
+pub spec fn spares_the_rest(command: Command, before: Pattern, after: Pattern) -> Bool {
+  if after.title != before.title or after.sizes != before.sizes { return false }
+  if command is not :define(_) and after.stitches != before.stitches { return false }
+  match command {
+    :define(_) | :stitches | :status | :list | :print(_) =>
+      after.pieces == before.pieces and after.current == before.current
+    :alter(_) | :finish => after.current == before.current
+      and after.pieces.size == before.pieces.size
+      and every at, was in before.pieces { before.current == at or after.pieces[at] == was }
+    :piece(name) => if position(before, name) is some(at) {
+      after.pieces == before.pieces and after.current == at
+    } else {
+      after.pieces.last() is some(new)
+        and after.pieces == before.pieces + [new]
+        and new.name == name
+        and new.steps().is_empty()
+        and after.current == before.pieces.size
+    }
+    :discard(name) => position(before, name) is some(at)
+      and after.pieces == before.pieces.without(at)
+      and if before.current == at {
+        after.current is none
+      } else {
+        current_piece(after) == current_piece(before)
+      }
+  }
+}
+
+spec fn position(design: Pattern, name: Str) -> Int? {
+  design.pieces.find_where(piece => piece.name.equals_no_case_ascii(name))
+}
+
+pub spec fn current_piece(design: Pattern) -> Piece? { design.pieces.get(try design.current) }
+
+// The edit that a command asks for. It fails if the step can't be read. This is ordinary code only
+// so that it can call the reader, and nothing runs it.
+pub fn asked_edit(design: Pattern, alteration: Alteration) -> Edit? {
+  piece = design.piece()
+  match alteration {
+    :add(line) => :insert(piece.steps().size, step_of(design, line))
+    :change(at, line) => :change(at, step_of(design, line))
+    :insert(at, line) => :insert(at, step_of(design, line))
+    :delete(at) => :delete(at)
+    :fix(line) => :change(piece.broken_step(), step_of(design, line))
+    :pick(number) => {
+      suggestions = repairs.suggest(piece.steps(), piece.mismatches(), piece.size_count)
+      suggestions.get(number).map(chosen => Edit.change(chosen.at, chosen.step))
+    }
+    :cancel => none
+  }
+}
+
+fn step_of(design: Pattern, line: Str) -> Step {
+  read_step(line, design.stitches, design.sizes.size)
+}
+
+pub spec fn may_alter(design: Pattern, alteration: Alteration, wanted: Edit) -> Bool {
+  current_piece(design) is some(piece)
+    and is_allowed(piece.steps(), wanted)
+    and (alteration is not :add(_) or piece.draft is none)
+}
+
+pub spec fn is_altered(wanted: Edit, before: Pattern, after: Pattern) -> Bool {
+  current_piece(before) is some(was)
+    and current_piece(after) is some(now)
+    and is_edited(wanted, was, now)
+}
+
+pub spec fn may_finish(design: Pattern) -> Bool {
+  current_piece(design) is some(piece)
+    and piece.draft is none
+    and not piece.accepted.is_empty()
+    and leaves_nothing_aside(piece.accepted, design.sizes.size)
+}
+
+pub spec fn is_ready_to_print(design: Pattern, size_name: Text?) -> Bool {
+  not design.pieces.is_empty()
+    and (if size_name is some(wanted) {
+      design.sizes.any(name => name.equals_no_case_ascii(wanted))
+    })
+    and every piece in design.pieces {
+      piece.is_finished
+        and piece.draft is none
+        and fits(piece.accepted, design.sizes.size)
+        and leaves_nothing_aside(piece.accepted, design.sizes.size)
+    }
+}
