@@ -15,8 +15,20 @@ pub type State { patterns: store.Table<KeyHash, Saved> = store.Table() }
 pub State is store.Tables
 
 pub State is saved_state.Stored {
-  fn rules(_before: State, _after: State, edit _tx: saved_state.Tx) {}
+  // **Sound saves.** This is proved of every change to the store, and never runs, since that would
+  // mean knitting every piece again at each save.
+  fn rules(before: State, after: State, edit _tx: saved_state.Tx) {
+    proved require if before.is_sound() { after.is_sound() }
+  }
 }
+
+spec fn State.is_sound(self) -> Bool {
+  every key_hash: KeyHash {
+    if @patterns.row(key_hash) is some(saved) { saved.pattern.is_sound() }
+  }
+}
+
+pub proof fn empty_shelf_is_sound() { claim State {}.is_sound() }
 
 pub const database = saved_state.Database<State>.new()
 
@@ -24,10 +36,21 @@ pub const database = saved_state.Database<State>.new()
 // with the pattern's key.
 pub type Handle { key_hash: KeyHash, revision: Int = 0 }
 
-pub fn create(key: Str, pattern: Pattern) -> Handle {
+// A pattern before and after a command. Being a type, it can carry its claim to another thread and
+// into the store's change.
+pub type Update { before: Frozen<Pattern>, after: Pattern }
+  claim if @before.is_sound() { @after.is_sound() }
+
+pub fn Update.new(before: Frozen<Pattern>, take after: Pattern) -> Update {
+  proved require if before.is_sound() { after.is_sound() }
+
+  Update { before, after }
+}
+
+pub fn create(key: Str, title: Str, sizes: List<Text>) -> Handle {
   key_hash = sha256.sha256(key)
   database.change(rules.no_caller(), (state, _) => state.patterns.insert(key_hash, Saved {
-    pattern,
+    pattern: Pattern(title, sizes),
   }))
 
   Handle { key_hash }
@@ -56,14 +79,19 @@ pub fn Handle.read<T: Owned>(self, look: fn(Pattern) -> T) -> T {
     else panic("a pattern that has a revision is saved")
 }
 
-pub fn Handle.save(edit self, pattern: Pattern) {
-  revision = @revision + 1
-  database.change(rules.no_caller(), (state, _) => {
-    @check_is_current(state)
-    state.patterns.put(@key_hash, Saved { pattern, revision })
-  })
+pub fn Handle.save(edit self, update: Update) {
+  self = database.change(rules.no_caller(), (state, _) => state.save(self, update))
+}
 
-  @revision = revision
+fn State.save(edit self, handle: Handle, update: Update) -> Handle {
+  handle.check_is_current(self)
+  if @patterns.read(handle.key_hash, saved => saved.pattern == update.before.value) != true {
+    panic("an update starts from the pattern that it replaces")
+  }
+
+  revision = handle.revision + 1
+  @patterns.put(handle.key_hash, Saved { pattern: update.after, revision })
+  Handle { ..handle, revision }
 }
 
 // A step's or a suggestion's number could mean something else once another connection has made a

@@ -10,7 +10,7 @@ import ./pattern { Pattern }
 import ./protocol
 import ./reply { Refusal, Reply }
 import ./reports
-import ./shelf { Handle }
+import ./shelf { Handle, Update }
 
 const max_line_size = 8_192
 
@@ -62,21 +62,21 @@ fn Session.answer(edit self, edit connection: listener.Connection, line: [u8]) -
       details: protocol.help.lines().map(entry => "{entry}"),
     }
     :quit => Reply { status: :bye, message: "Happy knitting." }
-    :new(sizes, title) => @create(Pattern(title, sizes))
+    :new(sizes, title) => @create(title, sizes)
     :open(key) => @open(key)
     :erase(key) => if shelf.erase(key) { Reply { message: "Erased." } } else { wrong_key }
     :command(command) => @run(edit connection, command)
   }
 }
 
-fn Session.create(edit self, pattern: Pattern) -> Reply {
+fn Session.create(edit self, title: Str, sizes: List<Text>) -> Reply {
   if not rate.spend(new_patterns, "{@address}", 1) {
     return Reply { status: :bye, message: "This address has started too many patterns today." }
   }
 
   key = codec.hex(Random.bytes(16))
-  @handle = shelf.create(key, pattern)
-  Reply { message: "Started {pattern.title}. To come back to it: open {key}" }
+  @handle = shelf.create(key, title, sizes)
+  Reply { message: "Started {title}. To come back to it: open {key}" }
 }
 
 fn Session.open(edit self, key: Str) -> Reply {
@@ -92,20 +92,20 @@ fn Session.run(
 ) -> Reply {
   edit handle = @handle else fail Refusal("First start a pattern with new, or open one.")
   connection.reserve_memory(handle.read(pattern => memory_needed(pattern, command)))
-  before = handle.read(pattern => copy pattern)
+  before = handle.read(pattern => Frozen.of(pattern))
 
   // Checking a large piece takes a while, so it's done outside the store's change and off this
   // core.
   outcome = cores.compute(() => {
-    var after = copy before
+    var after = copy before.value
     reply = dialogue.run(edit after, command)
-    changed: Pattern? = if after == before { none } else { after }
+    changed: Update? = if after == before.value { none } else { Update(before, after) }
     (reply, changed)
   })
 
   (reply, changed) = outcome
     else return Reply { status: :bye, message: "The server couldn't get to that." }
-  if changed is some(pattern) { handle.save(pattern) }
+  if changed is some(update) { handle.save(update) }
   reply
 }
 
