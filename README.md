@@ -99,7 +99,7 @@ These hold for any steps, once they've been read. src/by_hand.stet says what it 
 ## The code
 | In src/ | What's there |
 |-|-|
-| main, talk, shelf | The listener, one connection, and the saved patterns |
+| main, talk, shelf, privacy | The listener, one connection, the saved patterns, and the proof that they stay hidden |
 | protocol, dialogue, reports, reply | Requests, carrying them out, and what's said back |
 | pattern, piece, renumbering, dictionary, quotas | A design, and the rules for changing it |
 | notation, reading, writing | Steps as data, and as text |

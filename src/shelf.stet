@@ -1,4 +1,6 @@
 // The saved patterns. Each is filed under the hash of its secret key, and the key isn't kept.
+part privacy
+
 import sha256
 import server/rules
 import server/saved_state
@@ -47,40 +49,56 @@ pub fn Update.new(before: Frozen<Pattern>, take after: Pattern) -> Update {
   Update { before, after }
 }
 
+// ## What a connection can do
+// Each of these only passes its inputs to a method of State. privacy.stet's proof covers those
+// methods, so put any new logic there.
+
 pub fn create(key: Str, title: Str, sizes: List<Text>) -> Handle {
-  key_hash = sha256.sha256(key)
-  database.change(rules.no_caller(), (state, _) => state.patterns.insert(key_hash, Saved {
-    pattern: Pattern(title, sizes),
-  }))
-
-  Handle { key_hash }
+  database.change(rules.no_caller(), (state, _) => state.create(key, title, sizes))
 }
 
-pub fn open(key: Str) -> Handle? {
-  key_hash = sha256.sha256(key)
-  Handle { key_hash, revision: try database.state().revision(key_hash) }
-}
+pub fn open(key: Str) -> Handle? { database.state().open(key) }
 
 // Returns whether a pattern had that key.
 pub fn erase(key: Str) -> Bool {
-  key_hash = sha256.sha256(key)
   database.change(rules.no_caller(), (state, tx) => {
     tx.allow_when_full()
-    existed = state.patterns.has(key_hash)
-    state.patterns.remove(key_hash)
-    existed
+    state.erase(key)
   })
 }
 
 pub fn Handle.read<T: Owned>(self, look: fn(Pattern) -> T) -> T {
-  state = database.state()
-  @check_is_current(state)
-  state.patterns.read(@key_hash, saved => look(saved.pattern))
-    else panic("a pattern that has a revision is saved")
+  database.state().look_at(self, look)
 }
 
 pub fn Handle.save(edit self, update: Update) {
   self = database.change(rules.no_caller(), (state, _) => state.save(self, update))
+}
+
+// ## The table
+
+fn State.create(edit self, key: Str, title: Str, sizes: List<Text>) -> Handle {
+  key_hash = sha256.sha256(key)
+  @patterns.insert(key_hash, Saved { pattern: Pattern(title, sizes) })
+  Handle { key_hash }
+}
+
+fn State.open(self, key: Str) -> Handle? {
+  key_hash = sha256.sha256(key)
+  Handle { key_hash, revision: try @revision(key_hash) }
+}
+
+fn State.erase(edit self, key: Str) -> Bool {
+  key_hash = sha256.sha256(key)
+  existed = @patterns.has(key_hash)
+  @patterns.remove(key_hash)
+  existed
+}
+
+fn State.look_at<T: Owned>(self, handle: Handle, look: fn(Pattern) -> T) -> T {
+  handle.check_is_current(self)
+  @patterns.read(handle.key_hash, saved => look(saved.pattern))
+    else panic("a pattern that has a revision is saved")
 }
 
 fn State.save(edit self, handle: Handle, update: Update) -> Handle {

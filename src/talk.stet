@@ -5,6 +5,7 @@ import error
 import net
 import server/listener
 import server/rate
+import server/saved_state
 import ./dialogue
 import ./pattern { Pattern }
 import ./protocol
@@ -29,6 +30,15 @@ const wrong_key = Reply { status: :bye, message: "No pattern has that key." }
 type Session { address: u64, handle: Handle? = none }
 
 pub fn handle_connection(edit connection: listener.Connection) {
+  // These are the ways to the shelf that privacy.stet covers.
+  claim never uses saved_state.Store except [
+    shelf.create,
+    shelf.open,
+    shelf.erase,
+    Handle.read,
+    Handle.save,
+  ]
+
   var session = Session { address: connection.source() }
   connection.send("OK Knitting Rows. Begin with new, open or help.\n")
   loop {
@@ -50,6 +60,13 @@ pub fn handle_connection(edit connection: listener.Connection) {
 
 // A blank line or a comment gets no reply.
 fn Session.answer(edit self, edit connection: listener.Connection, line: [u8]) -> Reply? {
+  // **Keys.** The shelf is given just the key that was typed, or a new one of 16 random bytes.
+  claim before shelf.open(key) { protocol.parse(line) returned :open(key) }
+  claim before shelf.erase(key) { protocol.parse(line) returned :erase(key) }
+  claim before shelf.create(key, _, _) {
+    any Random.bytes(_) returned secret { secret.size == 16 and key == codec.hex(secret) }
+  }
+
   match protocol.parse(line) {
     :blank => none
     // A stranger may be speaking another protocol, whose later lines mustn't run as commands.
