@@ -1,6 +1,9 @@
 // These tests run the real main on a simulated network, disk and clock.
 import tasks
 import server/scenarios { checkpoint, power_loss, send_sigterm, set_disk_fault, start, write_bytes }
+import ./pattern { Pattern }
+import ./reports
+import ./samples { say }
 
 with scenarios
 
@@ -36,6 +39,39 @@ test "a wrong key or a stranger's line closes the connection" {
     expect send("ann", "\n# hm\nrwo k2\nquit")
       == "ERR That isn't a command. Try help.\nBYE Happy knitting."
     expect send("long", "k".repeat(9_000)) == "BYE That line is longer than 8192 bytes."
+  })
+}
+
+test "a key that's nearly right opens and erases nothing" {
+  with_server(() => {
+    key = start_hat("ann")
+    var guesses: List<Text> = ["{key}0", "0{key}", "{key} {key}"]
+    for at in 0..key.size {
+      other_digit = if key[at] == '0' { "1" } else { "0" }
+      guesses.push("{key[..at]}{other_digit}{key[at + 1..]}")
+      guesses.push(key[..at])
+    }
+
+    for verb in ["open", "erase"] {
+      for number, guess in guesses {
+        expect send("{verb}-{number}", "{verb} {guess}") == "BYE No pattern has that key."
+      }
+    }
+
+    expect send("again", "open {key}") == "OK Hat, in sizes S/M."
+  })
+}
+
+test "a key reaches neither the disk nor the log" {
+  with_server(() => {
+    since = checkpoint()
+    key = start_hat("ann")
+    _ = send("ann", "open {key}\npiece Earflap")
+    set_disk_fault(:full)
+    _ = send("ann", "cast on 8")
+    expect scenarios.count_files_containing("Earflap") > 0 and since.was_logged("can't save")
+    expect scenarios.count_files_containing(key) == 0
+    expect not since.was_logged(key) and not since.was_logged("Earflap")
   })
 }
 
@@ -143,4 +179,83 @@ test "the example sweater is accepted, and printed in nine sizes" {
     expect replies.contains("15 steps: 148/168/184/202/216/236/252/270/288 sts live")
     expect replies.ends_with("finished: 0 sts live.\nBYE Happy knitting.\n")
   })
+}
+
+// ## Two designers
+
+// There's one of each command here.
+const commands: List<Text> = [
+  "piece Brim",
+  "piece Crown",
+  "discard Brim",
+  "stitch MB uses 1 makes 1 bobble",
+  "stitches",
+  "cast on 8/10",
+  "row k8",
+  "row MB, p to end",
+  "change 1 cast on 6",
+  "insert 2 note Turn.",
+  "delete 2",
+  "fix row k to end",
+  "pick 1",
+  "cancel",
+  "status",
+  "list",
+  "finish",
+  "print",
+]
+
+type Designer = ann | bea
+type Turn = says(Designer, command: u8) | starts_again(Designer) | power_loss
+type Turns = List<Turn> where it.size <= 40
+
+const first_lines: List<Text> = ["piece Crown", "piece Brim", "cast on 8/10"]
+
+// Starts a hat, and returns its key and the same hat in memory.
+fn start_with_model(connection: Str) -> (Text, Pattern) {
+  var model = Pattern("Hat", ["S", "M"])
+  key = start_hat(connection)
+  for line in first_lines { expect send(connection, line) == say(edit model, line) }
+  (key, model)
+}
+
+fn check_turns(turns: [Turn]) {
+  with_server(() => {
+    var hats = Designer.all.map(designer => start_with_model(designer.name))
+    for turn in turns + [:power_loss] {
+      match turn {
+        :says(designer, command) => {
+          line = commands[Int(command) % commands.size]
+          expect send(designer.name, line) == say(edit hats[Int(designer)].1, line)
+        }
+        :starts_again(designer) => {
+          expect send(designer.name, "erase {hats[Int(designer)].0}") == "OK Erased."
+          hats[Int(designer)] = start_with_model(designer.name)
+        }
+        :power_loss => {
+          power_loss()
+          start([])
+          for designer in Designer.all {
+            (key, model) = hats[Int(designer)]
+            scenarios.close(designer.name)
+            expect send(designer.name, "open {key}") == reports.overview(model).text().trim_end()
+          }
+        }
+      }
+    }
+  })
+}
+
+test "a designer's replies are as if she were alone, and the power never failed" (turns: Turns) {
+  set_time_limit(120s)
+  check_turns(turns)
+}
+
+test "each command's change is on disk by the time that it's answered" {
+  var turns = List<Turn>()
+  for command in 0..commands.size {
+    turns += [:says(:ann, 0), :power_loss, :says(:ann, u8(command)), :power_loss]
+  }
+
+  check_turns(turns)
 }
