@@ -1,3 +1,4 @@
+import ./notation { Run }
 import ./samples { piece_of, step_of }
 import ./writing
 
@@ -77,4 +78,147 @@ fn numbers_in(take step: Step, size: Size) -> List<Int> {
   var found = List<Int>()
   each_number(edit step, (numbers, _) => found.push(numbers[size]))
   found
+}
+
+// ## Every kind of step
+
+// Each # is a count. A repeat's @ is the rows just before it.
+table Shape   | template: Str {
+  cast_on     | "cast on #"
+  exact       | "row k#, ssk # times, p#"
+  shaping     | "row bo#, yo # times, k to last #, p#"
+  open        | "round k#, [p#, yo # times, k2tog # times] to last #, k#"
+  nested      | "row [k#, [yo # times, [ssk # times] # times] # times] # times, p#"
+  nested_open | "row [k#, [kfb # times] # times] to last #"
+  short       | "short k to last #"
+  hold        | "row hold # as arm, k to last #"
+  resume      | "row resume arm, k#"
+  repeat      | "repeat steps @ # times"
+}
+
+type Digit = Int where 0 <= it <= 4
+type Drawn = same(Digit) | graded([Digit; 3])
+data Line { shape: Shape, counts: [Drawn; 7], span: Digit }
+type Lines = List<Line> where it.size <= 8
+
+fn filled(template: Str, counts: [Numbers]) -> Step {
+  var line = ""
+  for at, text in template.split('#').list() {
+    if at > 0 { line.add(writing.numbers_text(counts[at - 1])) }
+    line.add(text)
+  }
+
+  step_of(line)
+}
+
+// A step's counts as they're written. This doesn't use the search's own way of finding them.
+fn counts_of(step: Step) -> List<Numbers> {
+  match step {
+    :cast_on(count) => [count]
+    :repeat(repeat) => [repeat.times]
+    :note(_) => []
+    :row(row) => row.parts.flat_map(part => match part {
+      :run(run) => counts_in(:group([run]))
+      :fill(motif, leave) => counts_in(motif) + [leave]
+      :hold(_, count) => [count]
+      :resume(_) => []
+    })
+  }
+}
+
+fn counts_in(motif: Motif) -> List<Numbers> {
+  :group(runs) = motif else return []
+  runs.flat_map(run => counts_in(run.motif) + [run.times])
+}
+
+fn can_knit(steps: [Step], size: Size) -> Bool {
+  _ = knitting.knit(steps, size) catch _ { return false }
+  true
+}
+
+fn replaced(steps: [Step], at: Size, step: Step) -> List<Step> {
+  steps[..at] + [step] + steps[at + 1..]
+}
+
+// The last of the steps is the broken one, and `template` is that of the step to be changed.
+fn check_suggestion(steps: [Step], found: Suggestion, template: Str) {
+  for size in 0..3 { expect can_knit(replaced(steps, found.at, found.step), size) }
+
+  (was, now) = (counts_of(steps[found.at]), counts_of(found.step))
+  expect found.step == filled(template, now)
+  [place] = List.filled_by(was.size, at => at).filter(at => was[at] != now[at])
+    else panic("a suggestion changes one count")
+  for size, number in now[place] {
+    if can_knit(steps, size) {
+      expect number == was[place][size]
+    } else {
+      expect number > 0 and (number - was[place][size]).abs() <= 50
+    }
+  }
+
+  text_before = template.split('#').list()[..place + 1].join("")
+  if text_before.count("[") > text_before.count("]") and Set.of(was[place]).size == 1 {
+    expect Set.of(now[place]).size == 1
+  }
+}
+
+// Whether some count that differs by size has a value from 1 to 6 that fits, in each wrong size.
+fn has_easy_repair(steps: [Step], at: Size, template: Str) -> Bool {
+  counts = counts_of(steps[at])
+  for place, count in counts {
+    if Set.of(count).size == 1 { continue }
+    var wrong_sizes = [0, 1, 2].filter(size => not can_knit(steps, size)), tried = copy counts
+    for number in 1..=6 {
+      tried[place] = [number]
+      repaired = replaced(steps, at, filled(template, tried))
+      wrong_sizes.retain(size => not can_knit(repaired, size))
+    }
+
+    if wrong_sizes.is_empty() { return true }
+  }
+
+  false
+}
+
+test "for any kind of step, a suggestion fits and spares the right sizes, and an easy one is found" (
+  lines: Lines,
+) {
+  set_time_limit(120s)
+  var templates: List<Text> = ["cast on #", "row ssk # times, k to last #"]
+  var steps: List<Step> = [step_of("cast on 12/18/24"), step_of("row ssk 3 times, k to end")]
+  for line in lines {
+    row_count = steps.size - 1 - (steps.find_last_where(step => step is not :row(_)) else 0)
+    if line.shape is :repeat and row_count == 0 { continue }
+    first = steps.size - min(line.span, row_count - 1)
+    template = line.shape.template.replace("@", "{first}-{steps.size}")
+    counts: List<Numbers> = line.counts.map(drawn => match drawn {
+      :same(number) => [number]
+      :graded([small, medium, large]) => [small, medium, large]
+    })
+
+    templates.push(template)
+    steps.push(filled(template, counts))
+    mismatches = knitting.first_mismatches(steps, 3)
+    if mismatches.is_empty() { continue }
+
+    // A later step, which never fits, has to make no difference.
+    suggestions = suggest(steps + [step_of("row resume leg")], mismatches, 3)
+    for found in suggestions { check_suggestion(steps, found, templates[found.at]) }
+    earlier = steps[..steps.size - 1]
+    for at in 0..steps.size {
+      is_suspect = at == earlier.size
+        or earlier.find_last_where(step => step is :repeat(_)) == at
+        or earlier.find_last_where(step => step is :cast_on(_)) == at
+      count = suggestions.count(found => found.at == at)
+      expect count <= if is_suspect { 3 } else { 0 }
+      if is_suspect and count == 0 { expect not has_easy_repair(steps, at, templates[at]) }
+    }
+
+    if suggestions.first() is some(best) {
+      steps[best.at] = best.step
+    } else {
+      _ = steps.pop()
+      _ = templates.pop()
+    }
+  }
 }
