@@ -11,9 +11,22 @@ pub data Mismatch { at: Size, size: Size, pass: Pass? = none, available: Count, 
 // Returns the mismatches at the first step that has any, with one for each size that's wrong there.
 pub fn first_mismatches(steps: [Step], size_count: Size) -> List<Mismatch> {
   claim result.is_empty() == fits(steps, size_count)
+  claim if not result.is_empty() { are_first_mismatches(result, steps, size_count) }
 
   var found = List<Mismatch>()
   for size in 0..size_count {
+    invariant every mismatch in found {
+      mismatch.size < size
+        and mismatch.at == reach(steps, mismatch.size)
+        and mismatch.at < steps.size
+        and mismatch.at == found[0].at
+    }
+
+    invariant every done in 0..size {
+      reach(steps, done) > (found.first()?.at else steps.size - 1)
+        or found.any(mismatch => mismatch.size == done)
+    }
+
     _ = knit(steps, size) catch mismatch {
       if found.any(other => other.at < mismatch.at) { continue }
       found.retain(other => other.at == mismatch.at)
@@ -24,9 +37,42 @@ pub fn first_mismatches(steps: [Step], size_count: Size) -> List<Mismatch> {
   found
 }
 
+// Every size gets as far as their step, and they name just the sizes that can't work it.
+pub spec fn are_first_mismatches(found: [Mismatch], steps: [Step], size_count: Int) -> Bool {
+  broken = found.first()?.at else return false
+  broken < steps.size
+    and fits(steps[..broken], size_count)
+    and (every mismatch in found {
+      mismatch.at == broken
+        and mismatch.size < size_count
+        and after_steps(steps[..broken + 1], mismatch.size) is none
+    })
+    and every size in 0..size_count {
+      if after_steps(steps[..broken + 1], size) is none {
+        found.any(mismatch => mismatch.size == size)
+      }
+    }
+}
+
+// How many of the steps a size gets through.
+spec fn reach(steps: [Step], size: Int) -> Int {
+  claim 0 <= result <= steps.size
+  claim (result < steps.size) == (after_steps(steps, size) is none)
+  claim every count in 0..=steps.size {
+    (count > result) == (after_steps(steps[..count], size) is none)
+  }
+
+  if steps.size > 0 and after_steps(steps, size) is none {
+    reach(steps[..steps.size - 1], size)
+  } else {
+    steps.size
+  }
+}
+
 pub fn knit(steps: [Step], size: Size) -> Needles {
   claim succeeds == (after_steps(steps, size) is not none)
   claim if succeeds { after_steps(steps, size) == result }
+  claim if fails Mismatch(mismatch) { mismatch.size == size and mismatch.at == reach(steps, size) }
 
   var work = Needles {}
   for at, step in steps {
@@ -43,6 +89,7 @@ pub fn knit(steps: [Step], size: Size) -> Needles {
 pub fn work_step(edit work: Needles, earlier: [Step], step: Step, size: Size) {
   claim succeeds == (after_step(old work, earlier, step, size) is not none)
   claim if succeeds { after_step(old work, earlier, step, size) == work }
+  claim if fails Mismatch(mismatch) { mismatch.at == earlier.size and mismatch.size == size }
 
   :repeat(repeat) = step else return work_plain_step(edit work, step, earlier.size, size)
   block = earlier[repeat.first..repeat.last + 1]
@@ -60,6 +107,7 @@ pub fn work_step(edit work: Needles, earlier: [Step], step: Step, size: Size) {
 fn work_block(edit work: Needles, block: [Step], size: Size) {
   claim succeeds == (after_block(old work, block, size) is not none)
   claim if succeeds { after_block(old work, block, size) == work }
+  claim if fails Mismatch(mismatch) { mismatch.size == size }
 
   for at, step in block {
     invariant after_block(old work, block[..at], size) == work

@@ -2,7 +2,7 @@
 import server/store
 import ./by_hand { after_steps, fits, leaves_nothing_aside }
 import ./editing { Edit, has_proper_repeats, is_allowed, is_made, may_stand_at }
-import ./knitting { first_mismatches, Mismatch }
+import ./knitting { are_first_mismatches, first_mismatches, Mismatch }
 import ./needles { Needles }
 import ./notation { Step }
 import ./quotas
@@ -67,6 +67,9 @@ pub fn Piece.needles(self) -> List<Needles> {
 }
 
 pub fn Piece.mismatches(self) -> List<Mismatch> {
+  claim if is_sound(self) { result.is_empty() == (@draft is none) }
+  claim result.is_empty() or are_first_mismatches(result, @steps(), @size_count)
+
   if @draft is some(draft) { first_mismatches(draft, @size_count) } else { [] }
 }
 
@@ -78,6 +81,13 @@ pub fn Piece.check_not_in_repair(self) {
 
 // The position of the step that's being repaired.
 pub fn Piece.broken_step(self) -> Size {
+  claim if is_sound(self) { succeeds == (@draft is not none) }
+  claim if succeeds {
+    result < @steps().size
+      and fits(@steps()[..result], @size_count)
+      and not fits(@steps()[..result + 1], @size_count)
+  }
+
   @mismatches().first()?.at else fail Refusal("There's nothing to repair.")
 }
 
