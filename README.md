@@ -105,4 +105,4 @@ These hold for any steps, once they've been read. src/by_hand.stet says what it 
 | notation, reading, writing | Steps as data, and as text |
 | counting, needles, knitting | Checking a repeat, a row and a piece |
 | by_hand, editing, commands | The terms that claims are stated in |
-| repairs, instructions | Suggestions, and what's printed for knitters |
+| repairs, slots, instructions | Suggestions, the counts that they vary, and what's printed for knitters |

@@ -2,8 +2,9 @@
 // in the sizes that are wrong.
 import ./knitting { Mismatch }
 import ./needles { Needles }
-import ./notation { Count, max_count, Motif, Numbers, Step }
+import ./notation { Count, max_count, Numbers, Step }
 import ./quotas
+import ./slots { exchange, Route, Slot, slots_of }
 
 const max_distance = 50  // How far a number may move and still be nearby.
 const max_per_step = 3
@@ -52,6 +53,14 @@ data Rank { was_uniform: Bool, splits_sizes: Bool, is_shaping: Bool, distance: I
 
 Rank is Ordered
 
+data Candidate { rank: Rank, route: Route, numbers: Numbers }
+
+fn Candidate.applied_to(self, take step: Step) -> Step {
+  var numbers = copy @numbers
+  exchange(edit step, @route, edit numbers)
+  step
+}
+
 fn Search.new(steps: [Step], at: Size, mismatches: [Mismatch]) -> Search {
   wrong_sizes = mismatches.map(mismatch => WrongSize {
     size: mismatch.size,
@@ -65,37 +74,46 @@ fn Search.new(steps: [Step], at: Size, mismatches: [Mismatch]) -> Search {
 }
 
 fn Search.best_steps(edit self) -> List<Step> {
-  var slots = List<(Numbers, Role)>(), found = List<(Rank, Size, Numbers)>()
-  each_number(edit @steps[@at], (numbers, role) => slots.push((numbers, role)))
-  for slot, (before, role) in slots {
-    // A lone increase or decrease has no count to get wrong.
-    if role.is_shaping and before.all(number => number == 1) and @steps[@at] is :row(_) { continue }
-    for after in @nearest_numbers(slot, before) {
-      was_uniform = is_uniform(before)
-      splits_sizes = was_uniform and not is_uniform(after)
-      if splits_sizes and role.is_in_brackets { continue }  // The sizes would differ in fabric.
-      var distance = 0
-      for size, number in after { distance += (number - before[size]).abs() }
-      rank = Rank { was_uniform, splits_sizes, is_shaping: role.is_shaping, distance }
-      found.push((rank, slot, after))
-    }
+  var found = List<Candidate>()
+  for slot in slots_of(@steps[@at]) { found.append(@candidates(slot)) }
+  found.sort_by(candidate => candidate.rank)
+  found.first_items(max_per_step).map(candidate => candidate.applied_to(@steps[@at]))
+}
+
+fn Search.candidates(edit self, slot: Slot) -> List<Candidate> {
+  before = @numbers_at(slot.route)
+
+  // A lone increase or decrease has no count to get wrong.
+  if slot.is_shaping and before.all(number => number == 1) and @steps[@at] is :row(_) { return [] }
+  var found = List<Candidate>()
+  for after in @nearest_numbers(slot.route, before) {
+    was_uniform = is_uniform(before)
+    splits_sizes = was_uniform and not is_uniform(after)
+    if splits_sizes and slot.is_in_brackets() { continue }  // The sizes would differ in fabric.
+    var distance = 0
+    for size, number in after { distance += (number - before[size]).abs() }
+    rank = Rank { was_uniform, splits_sizes, is_shaping: slot.is_shaping, distance }
+    found.push(Candidate { rank, route: slot.route, numbers: after })
   }
 
-  found.sort_by(((rank, _, _)) => rank)
-  found.first_items(max_per_step).map(((_, slot, after)) => {
-    var step = copy @steps[@at]
-    edit_slot(edit step, slot, numbers => { numbers = after })
-    step
-  })
+  found
+}
+
+fn Search.numbers_at(edit self, route: Route) -> Numbers {
+  var taken: Numbers = []
+  exchange(edit @steps[@at], route, edit taken)
+  numbers = copy taken
+  exchange(edit @steps[@at], route, edit taken)
+  numbers
 }
 
 // Returns the numbers that fit by going down where they can, and those that fit by going up.
-fn Search.nearest_numbers(edit self, slot: Size, before: Numbers) -> List<Numbers> {
+fn Search.nearest_numbers(edit self, route: Route, before: Numbers) -> List<Numbers> {
   var lower = copy before, higher = copy before
   for index in 0..@wrong_sizes.size {
     wrong = @wrong_sizes[index]
-    below = @nearest(slot, wrong, before[wrong.size], -1)
-    above = @nearest(slot, wrong, before[wrong.size], 1)
+    below = @nearest(route, wrong, before, -1)
+    above = @nearest(route, wrong, before, 1)
     lower[wrong.size] = below else above else return []
     higher[wrong.size] = above else lower[wrong.size]
   }
@@ -103,14 +121,22 @@ fn Search.nearest_numbers(edit self, slot: Size, before: Numbers) -> List<Number
   if lower == higher { [lower] } else { [lower, higher] }
 }
 
-fn Search.nearest(edit self, slot: Size, wrong: WrongSize, from: Count, direction: Int) -> Count? {
+fn Search.nearest(
+  edit self,
+  route: Route,
+  wrong: WrongSize,
+  before: Numbers,
+  direction: Int,
+) -> Count? {
+  var tried = copy before
   for distance in 1..=max_distance {
-    number = from + direction * distance
+    number = before[wrong.size] + direction * distance
     if not (1 <= number <= max_count) or @effort >= max_effort { return none }
     @effort += wrong.effort_per_try
-    edit_slot(edit @steps[@at], slot, numbers => { numbers[wrong.size] = number })
+    tried[wrong.size] = number
+    exchange(edit @steps[@at], route, edit tried)
     does_fit = @fits(wrong)
-    edit_slot(edit @steps[@at], slot, numbers => { numbers[wrong.size] = from })
+    exchange(edit @steps[@at], route, edit tried)
     if does_fit { return number }
   }
 
@@ -127,57 +153,3 @@ fn Search.fits(self, wrong: WrongSize) -> Bool {
 }
 
 fn is_uniform(numbers: Numbers) -> Bool { numbers.min() == numbers.max() }
-
-// ## A step's numbers
-// Each place where a step has numbers is a slot. They're counted in the order they're written.
-
-data Role { is_shaping: Bool, is_in_brackets: Bool = false }
-
-fn edit_slot(edit step: Step, slot: Size, change: fn(edit Numbers)) {
-  var seen = 0
-  each_number(edit step, (numbers, _) => {
-    if seen == slot { change(edit numbers) }
-    seen += 1
-  })
-}
-
-fn each_number(edit step: Step, visit: fn(edit Numbers, Role)) {
-  shaping = Role { is_shaping: true }
-  match edit step {
-    :cast_on(count) => visit(edit count, shaping)
-    :repeat(repeat) => visit(edit repeat.times, shaping)
-    :note(_) => {}
-    :row(row) => for edit part in row.parts {
-      match edit part {
-        :run(run) => {
-          is_shaping = each_number_inside(edit run.motif, visit)
-          visit(edit run.times, Role { is_shaping })
-        }
-        :fill(motif, leave) => {
-          is_shaping = each_number_inside(edit motif, visit)
-          if leave.any(number => number > 0) { visit(edit leave, Role { is_shaping }) }
-        }
-        :hold(_, count) => visit(edit count, shaping)
-        :resume(_) => {}
-      }
-    }
-  }
-}
-
-// Returns whether the motif has an increase or a decrease.
-fn each_number_inside(edit motif: Motif, visit: fn(edit Numbers, Role)) -> Bool {
-  match edit motif {
-    :stitch(stitch) => stitch.loops.uses != stitch.loops.makes
-    :group(runs) => {
-      var has_shaping = false
-      for edit run in runs {
-        // allow(may-not-terminate): this goes only as deep as the brackets do.
-        is_shaping = each_number_inside(edit run.motif, visit)
-        visit(edit run.times, Role { is_shaping, is_in_brackets: true })
-        has_shaping = has_shaping or is_shaping
-      }
-
-      has_shaping
-    }
-  }
-}

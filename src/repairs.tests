@@ -1,4 +1,4 @@
-import ./notation { Run }
+import ./notation { Motif }
 import ./samples { piece_of, step_of }
 import ./writing
 
@@ -74,11 +74,7 @@ test "a mistyped number is found again, and every suggestion fits and spares the
   }
 }
 
-fn numbers_in(take step: Step, size: Size) -> List<Int> {
-  var found = List<Int>()
-  each_number(edit step, (numbers, _) => found.push(numbers[size]))
-  found
-}
+fn numbers_in(step: Step, size: Size) -> List<Count> { counts_of(step).map(count => count[size]) }
 
 // ## Every kind of step
 
