@@ -104,5 +104,5 @@ These hold for any steps, once they've been read. src/by_hand.stet says what it 
 | pattern, piece, renumbering, dictionary, quotas | A design, and the rules for changing it |
 | notation, reading, writing | Steps as data, and as text |
 | counting, needles, knitting | Checking a repeat, a row and a piece |
-| by_hand, editing, commands | The terms that claims are stated in |
+| by_hand, one_size, editing, commands | The terms that claims are stated in |
 | repairs, slots, instructions | Suggestions, the counts that they vary, and what's printed for knitters |
