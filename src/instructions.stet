@@ -1,4 +1,5 @@
 // Prints finished pieces for a knitter, with the numbers of her size alone.
+import ./by_hand { all_written_out, number, repeated, written_out }
 import ./knitting
 import ./needles { Needles }
 import ./notation { Motif, Part, Row, Run, Step, stitch_names }
@@ -103,14 +104,37 @@ fn part_in_size(part: Part, size: Size) -> List<Part> {
 }
 
 fn run_in_size(run: Run, size: Size) -> List<Run> {
+  claim all_written_out(result, 0)
+    == repeated(written_out(run.motif, size), number(run.times, size))
+
   times = run.times[size]
   if times == 0 { return [] }
   motif = motif_in_size(run.motif, size)
+  proof nothing_repeated_is_nothing(times)
   if motif is :group(runs) and (times == 1 or runs.is_empty()) { return runs }
   [Run { motif, times: [times] }]
 }
 
 fn motif_in_size(motif: Motif, size: Size) -> Motif {
+  // **Her own repeats.** A repeat that's simplified for printing has just this size's stitches, in
+  // order.
+  claim written_out(result, 0) == written_out(motif, size)
+
   :group(runs) = motif else return motif
-  :group(runs.flat_map(run => run_in_size(run, size)))
+  var sized = List<Run>()
+  for at, run in runs {
+    invariant all_written_out(sized, 0) == all_written_out(runs[..at], size)
+
+    more = run_in_size(run, size)
+    proof runs_join(sized, more)
+    sized.append(more)
+  }
+
+  :group(sized)
 }
+
+proof fn runs_join(a: [Run], b: [Run]) {
+  claim all_written_out(a + b, 0) == all_written_out(a, 0) + all_written_out(b, 0)
+}
+
+proof fn nothing_repeated_is_nothing(times: Int) { claim repeated([], times).is_empty() }
