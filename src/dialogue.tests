@@ -47,6 +47,29 @@ test "a stitch's loops can't change under a row that uses it, even one that's be
   expect say(edit vest, "stitch cdd uses 3 makes 1 decrease") == "OK cdd uses 3 makes 1 decrease"
 }
 
+// A row keeps its own copy of a stitch, so a redefinition would leave it checked by the old counts.
+test "a stitch is in use wherever it stands, in either version of a piece in repair" {
+  row = each(
+    "row p2tog 3 times",
+    "row p2tog to end",
+    "row [[p2tog] 3 times] to end",
+    "row k6, p2tog 0 times",
+  )
+  redefine = each("stitch p2tog uses 3 makes 1", "stitch P2TOG uses 2 makes 2")
+  var vest = pattern_of(["piece Front", "cast on 6", row])
+  expect say(edit vest, redefine) == "ERR Front uses p2tog, so only its meaning can change."
+  expect say(edit vest, "change 2 row k7").contains("REPAIR")
+  expect say(edit vest, redefine) == "ERR Front uses p2tog, so only its meaning can change."
+  _ = say(edit vest, "pick 1")
+  expect say(edit vest, redefine).starts_with("OK")
+}
+
+test "a row is checked by the counts that the designer last gave a stitch" {
+  var vest =
+    pattern_of(["stitch star uses 2 makes 1", "stitch star uses 3 makes 5", "cast on 6/9/12"])
+  expect say(edit vest, "row star to end") == "OK Back, 2 steps: 10/15/20 sts live."
+}
+
 test "changing, inserting or deleting a step rechecks the later ones" {
   var vest = pattern_of(["cast on 8", "row kfb, k to end", "row p to end", "row k9"])
   (line, broken) =

@@ -191,6 +191,20 @@ test "whatever a designer does, each printed size can be knitted, and is as if s
   moves: List<Move>,
 ) {
   set_time_limit(120s)
+  check_printing_after(moves)
+}
+
+// Drawn moves seldom get here.
+test "the same goes after a repeat has left a holder in just one size" {
+  plain = Move { action: :add, shape: :plain, stitch: :k, a: [0, 0, 0], b: [0, 0, 1] }
+  check_printing_after([
+    Move { ..plain, action: :change(1), shape: :hold },
+    Move { ..plain, shape: :resume },
+    Move { ..plain, shape: :repeat },
+  ])
+}
+
+fn check_printing_after(moves: [Move]) {
   var vest = pattern_of(["cast on 20/24/30", "row k to end", "row p to end"])
   for move in moves {
     _ = say(edit vest, move.line())
