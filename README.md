@@ -82,19 +82,41 @@ The last three kinds can't go inside brackets.
 | `help`, `quit` | Lists the commands, or ends the dialogue. |
 
 ## What's proved
-These hold for any steps, once they've been read. src/by_hand.stet says what it means for them to fit.
+The proofs begin once a line has been read, and end before a reply is put into words. They take each stitch's counts as given, and cover only commands that don't panic. src/by_hand.stet says what it means for steps to fit.
+
+**Rows**
 - Nested repeats are counted exactly as if they were written out stitch by stitch.
-- Every accepted full row works or sets aside exactly the stitches available, in every size and on every pass of a repeat. That stays true through any edit.
+- Every accepted full row works or sets aside exactly the stitches available, in all of the pattern's sizes and on every pass of a repeat. That stays true through any command.
 - A row changes the total of live and held stitches only by what its stitches make and use.
-- An edit enters repair mode only if a step really doesn't fit.
+
+**Edits**
+- A new step, `change`, `insert`, `delete`, `fix` and `pick` make the edit that was asked for. After `insert` or `delete`, a repeat covers the same rows, apart from the one that came or went.
+- Such an edit of the current piece is refused only if there's no such step, a repeat would cover something that it can't or nothing at all, it's a plain new step during a repair, or a quota's check fails. That those checks count correctly is only tested, as is the refusal of a `fix` or a `pick` with nothing to act on.
+- An edit enters repair mode exactly when a step doesn't fit. The mismatch is found at the first such step, in just the sizes that are wrong there.
+- A command on one piece leaves the other pieces and the stitches as they were.
+- Every suggestion makes the steps fit as far as the broken one, in every size. A size that was right has just the same stitches to work. That any suggestion is found is only tested.
+
+**Finishing and printing**
 - A piece can be finished exactly when it has steps, needs no repair, and no size has stitches set aside.
-- A piece is passed for printing exactly when it's finished, needs no repair, and all its rows fit in every size with nothing left aside. That is checked afresh at every printing.
+- `print` succeeds exactly when there are pieces, any size that it names exists, and every piece is finished, needs no repair, and fits in every size with nothing left aside.
+- A bracketed repeat that's simplified for one size still has just that size's stitches, in order. The rest of the printed text is only tested.
+
+**Saving and keys.** These trust Stet's store to keep what it's given.
+- No change to the store can save a piece that's checked in the wrong number of sizes, has an accepted row that doesn't fit, or is finished with stitches set aside. The proof starts from an empty store, so it doesn't cover files that were written in any other way.
+- Whatever a stranger opens, reads, saves, creates or erases with her keys, my pattern is left alone, and her answers and refusals don't depend on it or on whether it exists. A stranger is anyone whose keys have a different SHA-256 from mine. The key that's hashed is all that was typed, and a new one is 16 random bytes.
+- That proof is about the table in src/shelf.stet. The compiler checks that a connection reaches the table only through five short functions, which are only tested. It says nothing of timing, a full disk or memory, or the daily quota that people at one address share.
+
+## What's checked as it runs
+- Every printing knits its pieces afresh, in every size, and so doesn't rely on what was saved.
+- Every save checks that it replaces the very pattern that its command started from.
 
 ## What's only tested
-- Reading the notation, the replies' wording, which edits get `ERR`, and that each command makes the edit that was asked for.
-- Suggestions: that they fit, and spare the sizes that were right. One that's picked is checked like any other edit.
-- The printed text. A test knitter follows it stitch by stitch after generated dialogues, and each size has to match the pattern entered for that size alone.
-- Keys, quotas, two connections to one pattern, and that a confirmed change survives a crash.
+- The counts of the twelve built-in stitches, against a list and a test knitter who knows them all.
+- Reading commands and the notation, the replies' wording, and that a stitch's counts can't change while a row uses it.
+- That suggestions are found, move one count a short way, and come in a sensible order. All but the order is tried on generated pieces, with nested brackets, open repeats, short rows, holders and repeats of steps.
+- The printed text. The test knitter follows it stitch by stitch after generated dialogues, and each size has to match the pattern entered for that size alone.
+- Quotas, two connections to one pattern, and that a confirmed change survives a crash or a power failure.
+- That the whole server refuses a key that's nearly right, keeps keys off its disk and out of its log, and answers each of two designers as if she were alone.
 
 ## The code
 | In src/ | What's there |
