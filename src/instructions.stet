@@ -122,9 +122,7 @@ fn motif_in_size(motif: Motif, size: Size) -> Motif {
 
   :group(runs) = motif else return motif
   var sized = List<Run>()
-  for at, run in runs {
-    invariant all_written_out(sized, 0) == all_written_out(runs[..at], size)
-
+  for run in runs {
     more = run_in_size(run, size)
     proof runs_join(sized, more)
     sized.append(more)

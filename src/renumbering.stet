@@ -65,7 +65,6 @@ fn after_deletion(step: Step, steps: [Step], at: Size) -> Step {
   }
 
   while last == at or steps[last] is :note(_) {
-    invariant last <= repeat.last
     invariant every i in last + 1..repeat.last + 1 { i == at or steps.get(i) is some(:note(_)) }
 
     last -= 1

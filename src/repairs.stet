@@ -37,13 +37,9 @@ pub fn suggest(steps: [Step], mismatches: [Mismatch], size_count: Size) -> List<
 
   var suggestions = List<Suggestion>()
   for target in targets {
-    invariant every found in suggestions { is_repair(found, steps[..broken + 1], size_count) }
-
     at = target else continue
     var search = Search(steps[..broken + 1], at, mismatches)
     for step in search.best_steps() {
-      invariant every found in suggestions { is_repair(found, steps[..broken + 1], size_count) }
-
       proof answers_are_repairs(search, step, size_count)
       if not quotas.is_too_long(steps[..at] + [step] + steps[at + 1..], size_count) {
         suggestions.push(Suggestion { at, step })
@@ -118,7 +114,6 @@ fn Search.best_steps(edit self) -> List<Step> {
 
   var found = List<Candidate>()
   for slot in slots_of(@steps[@at]) {
-    invariant @steps == old @steps and @at == old @at and @wrong_sizes == old @wrong_sizes
     invariant every candidate in found {
       @is_answer(step_with(@steps[@at], candidate.route, candidate.numbers))
     }
@@ -171,9 +166,8 @@ fn Search.nearest_numbers(edit self, route: Route, before: Numbers) -> List<Numb
 
   var lower = copy before, higher = copy before
   for index in 0..@wrong_sizes.size {
-    invariant @steps == old @steps and @at == old @at and @wrong_sizes == old @wrong_sizes
-    invariant @has_mended(index, route, before, lower)
-    invariant @has_mended(index, route, before, higher)
+    // Sizes are mended one at a time, since no size's number can spoil another's.
+    invariant @has_mended(index, route, before, lower) and @has_mended(index, route, before, higher)
 
     wrong = @wrong_sizes[index]
     below = @nearest(route, wrong, before, -1)
@@ -200,8 +194,6 @@ fn Search.nearest(
 
   var tried = copy before
   for distance in 1..=max_distance {
-    invariant @steps == old @steps
-
     number = before[wrong.size] + direction * distance
     if not (1 <= number <= max_count) or @effort >= max_effort { return none }
     @effort += wrong.effort_per_try
@@ -316,7 +308,6 @@ proof fn answers_are_repairs(search: Search, step: Step, size_count: Size) {
 
   claim is_repair(Suggestion { at: search.at, step }, search.steps, size_count)
 
-  prove search.steps.with_item_at(search.at, search.steps[search.at]) == search.steps
   prove every size in 0..size_count {
     if not search.is_wrong(size) { fits_with(search.steps, search.at, step, size) }
   } by {

@@ -174,11 +174,6 @@ pub proof fn only_own_number_matters(step: Step, route: [Size], a: Numbers, b: N
   if step is :row(row) and route.first() is some(at) and at < row.parts.size {
     if row.parts[at] is :run(run) { motifs_are_alike(run.motif, route[1..], a, b, size) }
     if row.parts[at] is :fill(motif, _) { motifs_are_alike(motif, route[1..], a, b, size) }
-    prove is_alike_part(
-      part_with(row.parts[at], route[1..], a),
-      part_with(row.parts[at], route[1..], b),
-      size,
-    )
   }
 }
 
@@ -210,6 +205,8 @@ pub proof fn own_numbers_change_nothing(step: Step, route: [Size], own: Numbers)
 
   if step is :row(row) and route.first() is some(at) and at < row.parts.size {
     if row.parts[at] is :run(run) { motif_is_unchanged(run.motif, route[1..], own) }
+
+    // An open repeat has a motif too.
     if row.parts[at] is :fill(motif, _) { motif_is_unchanged(motif, route[1..], own) }
   }
 }
