@@ -64,16 +64,40 @@ def small_piece(stitches):
     ann.say("finish", f"OK Panel, 2 steps, finished: {stitches} sts live.")
 
 
+def many_at_once():
+    with ThreadPoolExecutor(102) as pool:
+        jobs = [pool.submit(most_instructions), pool.submit(most_repeated_rows)]
+        jobs += [pool.submit(small_piece, stitches) for stitches in range(10, 110)]
+        for job in jobs:
+            job.result()
+
+
+def most_in_a_day():
+    """One address may add 150,000 instructions, which is five of the largest patterns."""
+    for _ in range(5):
+        ann = Designer()
+        ann.say("cast on 1")
+        for instructions in [2500] * 11 + [2499]:
+            ann.say("row k1" + ",k0" * (instructions - 2))
+        ann.say("note One too many.", "ERR A pattern can have at most 30000 instructions.")
+
+    # She can still work on what she has, though taking a step out doesn't earn another.
+    ann.say("change 13 row k2" + ",k0" * 2497, "REPAIR")
+    ann.say("pick 1")
+    ann.say("delete 13")
+    ann.say("finish")
+    full = "BYE This address has added too many instructions today."
+    ann.say("insert 2 note Breathe.", full)
+    Designer().say("cast on 8", full)
+
+
 command = [os.environ["PROGRAM"], "--listen", f"127.0.0.1:{PORT}"]
-with subprocess.Popen(command, stdout=subprocess.PIPE) as server:
-    try:
-        server.stdout.readline()
-        with ThreadPoolExecutor(102) as pool:
-            jobs = [pool.submit(most_instructions), pool.submit(most_repeated_rows)]
-            jobs += [pool.submit(small_piece, stitches) for stitches in range(10, 110)]
-            for job in jobs:
-                job.result()
-    finally:
-        server.terminate()
-assert server.returncode == 0
+for scenario in [many_at_once, most_in_a_day]:
+    with subprocess.Popen(command, stdout=subprocess.PIPE) as server:
+        try:
+            server.stdout.readline()
+            scenario()
+        finally:
+            server.terminate()
+    assert server.returncode == 0
 print("slowest:", ", ".join(f"{verb} {seconds:.2f} s" for verb, seconds in slowest.items()))
