@@ -39,6 +39,12 @@ pub fn handle_connection(edit connection: listener.Connection) {
     Handle.save,
   ]
 
+  // **Paid for.** Whatever a save adds to a pattern has just been taken from a daily quota.
+  claim before Handle.save(_, update) {
+    update.growth() <= 0
+      or (last rate.spend(_, _, spent) returned true and spent == update.growth())
+  }
+
   var session = Session { address: connection.source() }
   connection.send("OK Knitting Rows. Begin with new, open or help.\n")
   loop {
