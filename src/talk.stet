@@ -15,8 +15,9 @@ import ./shelf { Handle, Update }
 
 const max_line_size = 8_192
 
-// Anyone may start a pattern, so each address has a quota.
+// Anyone may start a pattern, and every pattern stays in memory, so each address has quotas.
 const new_patterns = rate.Rate { name: "new patterns", n: 200, per: 24h }
+const new_instructions = rate.Rate { name: "new instructions", n: 150_000, per: 24h }
 
 pub const options: listener.Options = listener.Options {
   idle_timeout: 1h,  // A designer may stop to knit a swatch.
@@ -128,7 +129,13 @@ fn Session.run(
 
   (reply, changed) = outcome
     else return Reply { status: :bye, message: "The server couldn't get to that." }
-  if changed is some(update) { handle.save(update) }
+  update = changed else return reply
+  growth = update.growth()
+  if growth > 0 and not rate.spend(new_instructions, "{@address}", growth) {
+    return Reply { status: :bye, message: "This address has added too many instructions today." }
+  }
+
+  handle.save(update)
   reply
 }
 
