@@ -43,6 +43,15 @@ expect suggested(["cast on 10", "row k60"]) == ["2. row k10", "1. cast on 60"]
 expect suggested(["cast on 10", "row k61"]) == []
 expect suggested(["cast on 10", "row resume arm"]) == []
 
+test "a try that lengthens a repeat counts toward the search's limit at its new length" {
+  back = piece_of(["cast on 10", "row yo, k to end", "repeat step 2 0 times", "row k61/11/11"])
+  var search = Search(back.steps(), 2, back.mismatches())
+  expect search.best_steps() == [step_of("repeat step 2 50/0/0 times")]
+
+  // It tried 1 to 50 passes of 3 instructions, and the repeat and the last row have 3 more.
+  expect search.effort == 3 * 1_275 + 3 * 50
+}
+
 type Small = Int where 1 <= it <= 9
 
 test "a mistyped number is found again, and every suggestion fits and spares the right sizes" (
