@@ -227,3 +227,52 @@ test "for any kind of step, a suggestion fits and spares the right sizes, and an
     }
   }
 }
+
+test "whatever step it varies, the search counts at least the work that it has done" (
+  shape: Shape,
+  counts: [[Digit; 3]; 7],
+  passes: Digit,
+  width: Digit,
+) {
+  templates: List<Text> = [
+    "cast on #",
+    "row yo # times, k to last #",
+    "repeat step 2 # times",
+    shape.template.replace("@", "2"),
+    "row k#",
+  ]
+
+  steps: List<Step> = [
+    filled(templates[0], [[24]]),
+    filled(templates[1], [[1], [0]]),
+    filled(templates[2], [[passes]]),
+    filled(templates[3], counts.map(([small, medium, large]) => [small, medium, large])),
+    filled(templates[4], [[20 + 5 * width]]),
+  ]
+
+  mismatches = knitting.first_mismatches(steps, 3)
+  broken = mismatches.first()?.at else return
+  for at in 0..=broken {
+    var search = Search(steps[..broken + 1], at, mismatches)
+    for found in search.best_steps() {
+      expect search.effort >= work_to_reach(steps[..broken + 1], at, found, templates[at])
+    }
+  }
+}
+
+// To reach a number, the search has to work the steps with each one on the way there.
+fn work_to_reach(steps: [Step], at: Size, found: Step, template: Str) -> Int {
+  var work = 0
+  for place, count in counts_of(found) {
+    for size, reached in count {
+      var tried = counts_of(steps[at]), number = tried[place][size]
+      while number != reached {
+        number += (reached - number).sign()
+        tried[place] = [number]
+        work += quotas.worked(replaced(steps, at, filled(template, tried)), size)[at..].sum()
+      }
+    }
+  }
+
+  work
+}
