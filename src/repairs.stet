@@ -65,7 +65,22 @@ spec fn fits_with(steps: [Step], at: Size, step: Step, size: Int) -> Bool {
 // ## The search
 
 // A size that's wrong, with its stitches before the step that's being varied.
-data WrongSize { size: Size, start: Needles, effort_per_try: Int }
+data WrongSize { size: Size, start: Needles, cost: Cost }
+
+// The instructions that one try works. Only a repeat's number changes that, by adding passes.
+data Cost { fixed: Int, per_pass: Int }
+
+fn Cost.new(steps: [Step], at: Size, size: Size) -> Cost {
+  counts = quotas.worked(steps, size)
+  Cost {
+    fixed: quotas.written(steps[at]) + counts[at + 1..].sum(),
+    per_pass: if steps[at] is :repeat(repeat) {
+      counts[repeat.first..repeat.last + 1].sum()
+    } else {
+      0
+    },
+  }
+}
 
 // Varies the numbers of `steps[at]` until the last of the steps fits.
 type Search { steps: List<Step>, at: Size, wrong_sizes: List<WrongSize>, effort: Int = 0 }
@@ -103,7 +118,7 @@ fn Search.new(steps: [Step], at: Size, mismatches: [Mismatch]) -> Search {
     start: knitting.knit(steps[..at], mismatch.size) catch _ {
       panic("the steps before a first mismatch fit")
     },
-    effort_per_try: quotas.worked(steps, mismatch.size)[at..].sum(),
+    cost: Cost(steps, at, mismatch.size),
   })
 
   Search { steps: copy steps, at, wrong_sizes }
@@ -196,7 +211,7 @@ fn Search.nearest(
   for distance in 1..=max_distance {
     number = before[wrong.size] + direction * distance
     if not (1 <= number <= max_count) or @effort >= max_effort { return none }
-    @effort += wrong.effort_per_try
+    @effort += wrong.cost.fixed + number * wrong.cost.per_pass
     tried[wrong.size] = number
     proof one_try_is_enough(@steps, @at, route, tried, wrong.size)
     exchange(edit @steps[@at], route, edit tried)
