@@ -124,6 +124,23 @@ test "a change that can't be saved ends the connection before the next line" {
   })
 }
 
+test "a designer who sends a file has her key and each reply before the next line is saved" {
+  with_server(() => {
+    set_disk_fault(:slow(1s))
+    file = "new S Hat\npiece Brim\ncast on 8\n{"row k8\n".repeat(60)}"
+    heard = scenarios.write_bytes_until("ann", file, 20s, _ => false).bytes().utf8_lossy().lines()
+    scenarios.kill()
+    set_disk_fault(:ok)
+    start([])
+
+    expect heard.size > 4
+    confirmed = heard.size - 3  // That leaves out the greeting, the pattern and the piece.
+    saved = send("again", "open {heard[1].last_bytes(32)}")
+    expect saved.contains("Brim, {confirmed} steps")
+      or saved.contains("Brim, {confirmed + 1} steps")
+  })
+}
+
 test "a pattern is erased only with its key, and is then gone for every connection" {
   with_server(() => {
     key = start_hat("ann")
