@@ -188,7 +188,6 @@ const sweater: [u8] = embed "../examples/sweater.txt"
 
 test "the example sweater is accepted, and printed in nine sizes" {
   with_server(() => {
-    // Replies are held back while more lines are waiting, so this reads on through the pause.
     whole = scenarios.write_bytes_until("ann", sweater, 10s, reply => reply.is_closed())
     replies = whole.bytes().utf8_lossy()
     expect not replies.contains("ERR") and not replies.contains("REPAIR")

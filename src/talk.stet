@@ -61,6 +61,7 @@ pub fn handle_connection(edit connection: listener.Connection) {
 
     reply = answer else continue
     connection.send(reply.text())
+    connection.flush()  // or it would be held back until any lines after it had been saved too
     if reply.status is :bye { return }
   }
 }
