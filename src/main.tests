@@ -14,8 +14,9 @@ fn with_server(scenario: fn()) {
 }
 
 // Sends lines on the named connection, which stays open, and returns the replies.
-fn send(connection: Str, lines: Str) -> Text {
-  write_bytes(connection, "{lines}\n", 10s).bytes().utf8_lossy().trim_prefix(greeting).trim_end()
+fn send(connection: Str, lines: [u8]) -> Text {
+  reply = write_bytes(connection, concat([lines, "\n"]), 10s)
+  reply.bytes().utf8_lossy().trim_prefix(greeting).trim_end()
 }
 
 // Starts a pattern, and returns its key.
@@ -39,6 +40,28 @@ test "a wrong key or a stranger's line closes the connection" {
     expect send("ann", "\n# hm\nrwo k2\nquit")
       == "ERR That isn't a command. Try help.\nBYE Happy knitting."
     expect send("long", "k".repeat(9_000)) == "BYE That line is longer than 8192 bytes."
+  })
+}
+
+test "a line that isn't text closes a stranger's connection, and is skipped on a designer's" {
+  with_server(() => {
+    lines: [(u8, Str); 2] = [
+      (0xff, "A line has to be in UTF-8."),
+      (0x01, "A line can't hold control characters."),
+    ]
+
+    _ = start_hat("ann")
+    for (byte, reason) in lines {
+      expect send("stranger-{byte}", concat([[byte], "\nnew S Hat"])) == "BYE {reason}"
+      expect send("ann", concat([[byte], "\npiece Brim"]))
+        == "ERR {reason}\nOK Brim, 0 steps: 0 sts live."
+    }
+  })
+}
+
+test "a comment gets no reply, even in Latin-1" {
+  with_server(() => {
+    expect send("ann", concat(["# B", [0xe9], "ret\nquit"])) == "BYE Happy knitting."
   })
 }
 
