@@ -65,6 +65,20 @@ test "a comment gets no reply, even in Latin-1" {
   })
 }
 
+type Noise = List<u8> where it.size <= 30
+
+test "whatever its bytes, a stranger's line is her last unless it's a comment" (noise: Noise) {
+  line = noise.filter(byte => byte != '\n')
+  with_server(() => {
+    expect send("comment", concat(["#", line, "\nquit"])) == "BYE Happy knitting."
+
+    // No command has a ? in its first word.
+    [reply] = send("stranger", concat(["?", line, "\nnew S Hat"])).lines()
+      else panic("a later line was run")
+    expect reply.starts_with("BYE ")
+  })
+}
+
 test "a key that's nearly right opens and erases nothing" {
   with_server(() => {
     key = start_hat("ann")
