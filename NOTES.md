@@ -27,7 +27,7 @@
 - A row with no stitches to work is a mismatch.
 - Names, and the first word of a command, ignore the case of ASCII letters.
 - Once one connection changes a pattern, any other has to `open` it again.
-- The connection closes after a wrong key, an unknown command before a pattern is open, an overlong line, a failed save, or an hour of silence.
+- The connection closes after a wrong key, an unknown command or a line that isn't clean UTF-8 text before a pattern is open, an overlong line, a failed save, or an hour of silence.
 - A pattern has at most 20 sizes, 50 pieces, 500 stitches in its dictionary, 5,000 steps and 30,000 instructions. One size of a piece has at most 100,000 live stitches, 50 holders, and 300,000 instructions with its rows repeated. A step, a stitch or a pair of brackets counts as one instruction, and a hold or a resume as ten.
 - A line has at most 8,192 bytes and 16 levels of brackets. A name has 40 bytes (a stitch's 24), and a title, note or meaning has 200.
 - In any 24 hours, an address may start 200 patterns and add 150,000 instructions to patterns. Deleting earns none back. Beyond that, a line that would add more isn't saved and closes the connection, while other commands still work. A restart clears these counts.

@@ -34,7 +34,7 @@ pub const help = """
 
 pub type Request =
   | blank
-  | unknown
+  | unknown(reason: Text)  // It isn't a line of this protocol at all.
   | help
   | quit
   | new(sizes: List<Text>, title: Text)
@@ -66,13 +66,13 @@ pub type Alteration =
   | cancel
 
 pub fn parse(bytes: [u8]) -> Request {
-  line = (bytes.utf8() else fail Refusal("A line has to be in UTF-8.")).replace("\t", " ")
+  if bytes.trim().first() is none | some('#') { return :blank }
+  line = (bytes.utf8() else return :unknown("A line has to be in UTF-8.")).replace("\t", " ")
   if line.chars.any(char => char.is_unsafe_to_print()) {
-    fail Refusal("A line can't hold control characters.")
+    return :unknown("A line can't hold control characters.")
   }
 
   (verb, rest) = first_word(line)
-  if verb.is_empty() or verb.starts_with("#") { return :blank }
   match (verb.lower_ascii(), rest) {
     ("help", _) => :help
     ("quit", "") => :quit
@@ -82,7 +82,7 @@ pub fn parse(bytes: [u8]) -> Request {
     }
     ("open", key) => :open(key)
     ("erase", key) => :erase(key)
-    else => if parse_command(line) is some(command) { :command(command) } else { :unknown }
+    else => :command(parse_command(line) else return :unknown("That isn't a command. Try help."))
   }
 }
 

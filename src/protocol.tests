@@ -5,7 +5,7 @@ fn refusal(line: [u8]) -> Text {
 
 expect parse(" NEW\tS/M/L  Harbour Sweater ") == :new(["S", "M", "L"], "Harbour Sweater")
 expect parse("# a comment") == :blank
-expect parse("frog it") == :unknown
+expect parse("frog it") == :unknown("That isn't a command. Try help.")
 
 test "a pattern needs a title, and sizes that can be told apart" {
   expect refusal("new S/M") == "The title is missing."
@@ -17,8 +17,8 @@ test "a pattern needs a title, and sizes that can be told apart" {
 }
 
 test "text that a terminal can't show safely is refused" {
-  expect refusal([0xff]) == "A line has to be in UTF-8."
-  expect refusal("new S a\rb") == "A line can't hold control characters."
+  expect parse([0xff]) == :unknown("A line has to be in UTF-8.")
+  expect parse("new S a\rb") == :unknown("A line can't hold control characters.")
 }
 
 test "a stitch is defined by its loops, with or without a meaning" {

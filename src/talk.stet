@@ -78,10 +78,7 @@ fn Session.answer(edit self, edit connection: listener.Connection, line: [u8]) -
   match protocol.parse(line) {
     :blank => none
     // A stranger may be speaking another protocol, whose later lines mustn't run as commands.
-    :unknown => Reply {
-      status: if @handle is none { :bye } else { :err },
-      message: "That isn't a command. Try help.",
-    }
+    :unknown(message) => Reply { status: if @handle is none { :bye } else { :err }, message }
     :help => Reply {
       message: "Those are the commands.",
       details: protocol.help.lines().map(entry => "{entry}"),
