@@ -64,6 +64,13 @@ test "a stitch is in use wherever it stands, in either version of a piece in rep
   expect say(edit vest, redefine).starts_with("OK")
 }
 
+test "a stitch in use can get a meaning by its name in any case, and keeps its spelling" {
+  var vest = pattern_of(["stitch MB uses 1 makes 1", "cast on 1", "row mb"])
+  expect say(edit vest, "stitch mb uses 1 makes 1 bobble") == "OK MB uses 1 makes 1 bobble"
+  expect say(edit vest, "finish")
+    .contains("MB = bobble\n  == Back ==\n  Cast on 1 st.\n  Row 1: MB.")
+}
+
 test "a row is checked by the counts that the designer last gave a stitch" {
   var vest =
     pattern_of(["stitch star uses 2 makes 1", "stitch star uses 3 makes 5", "cast on 6/9/12"])
