@@ -157,3 +157,37 @@ test "discarding a piece never turns to a different one" {
   expect say(edit vest, "discard Front") == "OK Discarded Front."
   expect say(edit vest, "cast on 8").starts_with("ERR First name a piece")
 }
+
+// There's a line here for each place where a name can be typed.
+const named_lines: List<Text> = [
+  "stitch mb uses 1 makes 1",
+  "stitch mb uses 1 makes 1 bobble",
+  "stitch mb uses 2 makes 1",
+  "stitch k uses 1 makes 1 knit",
+  "row mb, k to end",
+  "row mb2, k2, k to end",
+  "row hold 2 as tab, k to end",
+  "row resume tab, k to end",
+  "piece back",
+  "piece front",
+  "discard front",
+  "cancel",
+  "finish",
+  "print m",
+]
+
+data Typed { line: u8, has_capitals: Bool }
+type Dialogue = List<Typed> where it.size <= 30
+
+test "typing a name in capitals changes nothing in a reply but its case" (dialogue: Dialogue) {
+  var plain = pattern_of(["stitch mb uses 1 makes 1", "cast on 8"]), mixed = copy plain
+  for typed in dialogue {
+    line = named_lines[Int(typed.line) % named_lines.size]
+    words = line.words().map(word => {
+      is_name = word.trim_suffix(",") is "mb" | "mb2" | "k" | "k2" | "tab" | "back" | "front" | "m"
+      if is_name and typed.has_capitals { word.upper_ascii() } else { "{word}" }
+    })
+
+    expect say(edit mixed, words.join(" ")).lower_ascii() == say(edit plain, line).lower_ascii()
+  }
+}
