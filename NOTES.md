@@ -21,7 +21,7 @@
 - A line that gets `ERR` is skipped, and later lines still run. So look for `ERR` after sending a file.
 - Editing a finished piece makes it unfinished.
 - A repeat of steps covers earlier rows and the notes between them, but no cast-on or other repeat. It follows its rows when steps are inserted or deleted, and takes in a step that's inserted among them. Its only row can't be deleted.
-- While a row uses a stitch, only that stitch's meaning can be redefined. A name can't be another's once all its final digits are dropped, as `k2` would be.
+- While a row uses a stitch, only that stitch's meaning can be redefined, and its name keeps its spelling. A name can't be another's once all its final digits are dropped, as `k2` would be.
 - A holder belongs to one piece, takes one lot of stitches at a time, and is resumed whole. `resume` needs that holder in every size that works the row.
 - A short row can't cross the start of a round. Right and wrong sides aren't tracked.
 - A row with no stitches to work is a mismatch.

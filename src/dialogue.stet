@@ -42,10 +42,7 @@ pub fn run(edit pattern: Pattern, command: Command) -> Reply {
   }
 
   match command {
-    :define(definition) => {
-      pattern.define(definition)
-      Reply { message: definition_text(definition) }
-    }
+    :define(definition) => Reply { message: definition_text(pattern.define(definition)) }
     :stitches => Reply {
       message: "{pattern.stitches.definitions.size} stitches.",
       details: pattern.stitches.definitions.map(definition_text),

@@ -28,18 +28,24 @@ pub fn Pattern.new(title: Str, sizes: List<Text>) -> Pattern {
   Pattern { title, sizes, stitches: dictionary.standard() }
 }
 
-// A row holds a copy of each of its stitches, so a stitch that's in use can only get a new meaning.
-pub fn Pattern.define(edit self, definition: Definition) {
-  if @stitches.get(definition.stitch.name) is some(known) and known != definition.stitch {
-    for piece in @pieces {
-      if stitch_names(piece.accepted).has(known.name)
-          or stitch_names(piece.steps()).has(known.name) {
-        fail Refusal("{piece.name} uses {known.name}, so only its meaning can change.")
-      }
+// A row holds a copy of each of its stitches, so a stitch that's in use can only get a new meaning,
+// and keeps its spelling. Returns the definition as it now stands.
+pub fn Pattern.define(edit self, take definition: Definition) -> Definition {
+  if @stitches.get(definition.stitch.name) is some(known)
+      and @pieces.first_where(piece => uses(piece, known.name)) is some(user) {
+    if known.loops != definition.stitch.loops {
+      fail Refusal("{user.name} uses {known.name}, so only its meaning can change.")
     }
+
+    definition.stitch = known
   }
 
   @stitches.define(definition)
+  definition
+}
+
+fn uses(piece: Piece, stitch: Str) -> Bool {
+  stitch_names(piece.accepted).has(stitch) or stitch_names(piece.steps()).has(stitch)
 }
 
 // Turns to the piece with this name, and starts it if there's none.

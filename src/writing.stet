@@ -26,7 +26,8 @@ pub fn part_text(part: Part) -> Text {
 
 fn run_text(run: Run) -> Text {
   if run.motif is :stitch(stitch) {
-    if counted_stitches.has(stitch.name) { return stitch.name + numbers_text(run.times) }
+    is_counted = counted_stitches.any(name => name.equals_no_case_ascii(stitch.name))
+    if is_counted { return stitch.name + numbers_text(run.times) }
     if is_always(run.times, 1) { return stitch.name }
   }
 
