@@ -85,6 +85,12 @@ test "changing, inserting or deleting a step rechecks the later ones" {
   expect say(edit vest, "fix row k to end").starts_with("OK Back, {broken} steps")
 }
 
+test "an insert that would split a repeat names the repeat by the number that it has" {
+  var vest = pattern_of(["cast on 8", "row k8", "row p8", "repeat steps 2-3 twice"])
+  expect say(edit vest, each("insert 3 cast on 2", "insert 3 repeat step 2 once"))
+    == "ERR Step 4 can't repeat a cast-on or another repeat."
+}
+
 test "a step's number has to exist" {
   var vest = pattern_of(["cast on 8"])
   expect say(edit vest, "delete 0") == "ERR Numbering starts at 1."
