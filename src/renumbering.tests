@@ -40,6 +40,10 @@ fn settled(take lines: List<Line>) -> List<Line>? {
   lines
 }
 
+fn first_number(text: Str) -> Int {
+  text.words().filter_map(word => word.trim_suffix(",").to_int())[0]
+}
+
 type Place = Int where 0 <= it <= 9
 type Kind = cast_on | row | note | repeat(Place, Place)
 type Move = insert(Place, Kind) | delete(Place)
@@ -84,6 +88,12 @@ test "through any insertions and deletions, each repeat stays with its rows" (mo
     reply = say(edit vest, command)
     allowed = settled(wanted)
     expect reply.starts_with(if allowed is none { "ERR" } else { "OK" })
+    if allowed is none {
+      // A refusal names the step that was asked for, or a repeat by the number that it still has.
+      named = first_number(reply)
+      expect named == first_number(command) or lines.get(named - 1) is some(:repeat(_))
+    }
+
     lines = allowed else lines
     expect samples.lines_of(vest.piece().steps()) == lines.map(line => typed(line, lines))
   }
