@@ -135,6 +135,7 @@ pub fn Piece.insert(edit self, at: Size, step: Step) {
   claim if succeeds { is_edited(:insert(at, step), old self, self) }
 
   if at != @steps().size { @check_has_step(at) }
+  if step is :cast_on(_) | :repeat(_) { check_splits_no_repeat(@steps(), at) }
   @propose(renumbering.inserted(@steps(), at, step))
 }
 
@@ -194,6 +195,16 @@ fn check_length(steps: [Step], size_count: Size) {
   }
 }
 
+// `check_repeats` would refuse this too, but by the repeat's number after the insert.
+fn check_splits_no_repeat(steps: [Step], at: Size) {
+  split = steps.find_where(step => step is :repeat(repeat) and repeat.first < at <= repeat.last)
+  if split is some(repeat_at) { fail cant_be_repeated(repeat_at) }
+}
+
+fn cant_be_repeated(repeat_at: Size) -> Refusal {
+  Refusal("Step {repeat_at + 1} can't repeat a cast-on or another repeat.")
+}
+
 fn check_repeats(steps: [Step]) {
   claim succeeds == has_proper_repeats(steps)
 
@@ -204,9 +215,7 @@ fn check_repeats(steps: [Step]) {
     }
 
     block = steps[repeat.first..repeat.last + 1]
-    if block.any(inner => inner is :cast_on(_) | :repeat(_)) {
-      fail Refusal("Step {at + 1} can't repeat a cast-on or another repeat.")
-    }
+    if block.any(inner => inner is :cast_on(_) | :repeat(_)) { fail cant_be_repeated(at) }
 
     if steps[repeat.first] is not :row(_) or steps[repeat.last] is not :row(_) {
       fail Refusal("What step {at + 1} repeats has to begin and end with a row.")
