@@ -24,3 +24,43 @@ test "printing long notes in every size reserves the memory that it takes" {
   for _ in 0..20 { _ = say(edit design, "note {"x".repeat(200)}") }
   check_reservation(edit design, "finish")
 }
+
+type Filler = note | defined_stitch | long_row | holder | repeat | piece
+type Fillers = List<Filler> where it.size <= 3
+type Copies = Int where 1 <= it <= 100
+type SizeCount = Int where 1 <= it <= 20
+
+// Each has the longest names and text that it can.
+fn Filler.lines(self, number: Int) -> List<Text> {
+  name = "n{number}".pad_end(24, 'x')
+  prose = "x".repeat(200)
+  match self {
+    :note => ["note {prose}"]
+    :defined_stitch => ["stitch {name} uses 0 makes 0 {prose}", "row {name}, k to end"]
+    :long_row => [
+      "stitch {name} uses 0 makes 0",
+      "row {"{name} 100000 times, ".repeat(10)}k to end",
+    ]
+    :holder => ["row hold 8 as {name.pad_end(40, 'x')}, resume {name.pad_end(40, 'x')}, k to end"]
+    :repeat => ["insert 2 row k to end", "repeat step 2 twice"]
+    :piece => ["finish", "piece {"{number % 40}".pad_end(40, 'x')}", "cast on 8"]
+  }
+}
+
+test "whatever fills a pattern, a long reply reserves the memory that it takes" (
+  fillers: Fillers,
+  copies: Copies,
+  size_count: SizeCount,
+) {
+  set_time_limit(120s)
+  var design = blanket(size_count)
+  for at, filler in fillers {
+    for number in at * copies..(at + 1) * copies {
+      for line in filler.lines(number) { expect not say(edit design, line).starts_with("ERR") }
+    }
+  }
+
+  for line in ["stitches", "list", "finish", "print s0", "print"] {
+    check_reservation(edit design, line)
+  }
+}
