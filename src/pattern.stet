@@ -84,6 +84,20 @@ pub fn Pattern.instruction_count(self) -> Int {
   @pieces.sum(piece => max(piece.accepted.sum(written), piece.steps().sum(written)))
 }
 
+// The bytes in its title, names, meanings and notes, which are printed as they stand.
+pub fn Pattern.prose_size(self) -> Int {
+  var size = @title.size
+  for known in @stitches.definitions { size += known.stitch.name.size + known.meaning.size }
+  for piece in @pieces {
+    size += piece.name.size
+    for step in piece.steps() {
+      if step is :note(text) { size += text.size }
+    }
+  }
+
+  size
+}
+
 fn Pattern.position(self, name: Str) -> Size? {
   @pieces.find_where(piece => piece.name.equals_no_case_ascii(name))
 }

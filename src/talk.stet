@@ -139,8 +139,14 @@ fn Session.run(
 
 // A rough count of bytes. A command holds a few copies of the pattern, or of what it prints.
 fn memory_needed(pattern: Pattern, command: protocol.Command) -> Int {
-  per_size = if command is :finish | :print(_) { 300 } else { 30 }
+  (per_size, prose_copies) = if command is :finish | :print(_) {
+    (300, 4 * pattern.sizes.size)
+  } else {
+    (30, 4)
+  }
+
   pattern.instruction_count() * (500 + per_size * pattern.sizes.size)
+    + prose_copies * pattern.prose_size()
 }
 
 // This ends the connection, so that lines sent after the lost one aren't taken without it.
