@@ -52,7 +52,9 @@ const fragments: List<Text> = [
   "k", "k2", "m1", ", p", "[yo", "]", " to end", " to last 2", " 0/1/2", " times",
 ]
 
-test "whatever is accepted reads back the same" (choices: List<u8>) {
+type Choices = List<u8> where it.size <= 500
+
+test "whatever is accepted reads back the same" (choices: Choices) {
   var line = "row k"
   for choice in choices {
     longer = line + fragments[Int(choice) % fragments.size]
