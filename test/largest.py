@@ -12,8 +12,9 @@ slowest = {}
 
 
 class Designer:
-    def __init__(self):
-        self.stream = socket.create_connection(("127.0.0.1", PORT), timeout=120).makefile("rw")
+    def __init__(self, address="127.0.0.1"):
+        connection = socket.create_connection(("127.0.0.1", PORT), 120, (address, 0))
+        self.stream = connection.makefile("rw")
         self.stream.readline()
         self.key = self.say(f"new {SIZES} Blanket")[-1].split()[-1]
         self.say("piece Panel")
@@ -89,6 +90,7 @@ def most_in_a_day():
     full = "BYE This address has added too many instructions today."
     ann.say("insert 2 note Breathe.", full)
     Designer().say("cast on 8", full)
+    Designer("127.0.0.2").say("cast on 8")
 
 
 command = [os.environ["PROGRAM"], "--listen", f"127.0.0.1:{PORT}"]
