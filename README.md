@@ -9,7 +9,7 @@ Connect with any line-by-line client, such as netcat, and type `help`. This send
 
     exec 3<> /dev/tcp/127.0.0.1/7070; cat examples/sweater.txt >&3; cat <&3
 
-Every change is saved. `new` gives you a secret key, which is the only way back to the pattern. Anyone who can connect may start a pattern, and the connection isn't encrypted, so use a tunnel on a network that you don't trust.
+Every change is saved. `new` gives you a secret key, which is the only way back to the pattern. Patterns are kept in memory, and printing the largest takes a server with 512 MB. Anyone who can connect may start a pattern, and the connection isn't encrypted, so use a tunnel on a network that you don't trust.
 
 ## A dialogue
 You type the lines marked `>`.
@@ -84,6 +84,8 @@ The last three kinds can't go inside brackets.
 ## What's proved
 The proofs begin once a line has been read, and end before a reply is put into words. They take each stitch's counts as given, and cover only commands that don't panic. src/by_hand.stet says what it means for steps to fit.
 
+The first three groups are about carrying out one command on one pattern. The connection may still turn that command away, if the pattern was changed elsewhere, the server is full or a daily quota is spent. That it saves a change before confirming it is only tested.
+
 **Rows**
 - Nested repeats are counted exactly as if they were written out stitch by stitch.
 - Every accepted full row works or sets aside exactly the stitches available, in all of the pattern's sizes and on every pass of a repeat. That stays true through any command.
@@ -104,7 +106,8 @@ The proofs begin once a line has been read, and end before a reply is put into w
 **Saving and keys.** These trust Stet's store to keep what it's given.
 - No change to the store can save a piece that's checked in the wrong number of sizes, has an accepted row that doesn't fit, or is finished with stitches set aside. The proof starts from an empty store, so it doesn't cover files that were written in any other way.
 - Whatever a stranger opens, reads, saves, creates or erases with her keys, my pattern is left alone, and her answers and refusals don't depend on it or on whether it exists. A stranger is anyone whose keys have a different SHA-256 from mine. The key that's hashed is all that was typed, and a new one is 16 random bytes.
-- That proof is about the table in src/shelf.stet. The compiler checks that a connection reaches the table only through five short functions, which are only tested. It says nothing of timing, a full disk or memory, or the daily quota that people at one address share.
+- That proof is about the table in src/shelf.stet. The compiler checks that a connection reaches the table only through five short functions, which are only tested. It says nothing of timing, a full disk or memory, or the daily quotas that people at one address share.
+- Whatever instructions a save adds have just been taken from a daily quota. Counting them, and that the quota is that address's own, are only tested.
 
 ## What's checked as it runs
 - Every printing knits its pieces afresh, in every size, and so doesn't rely on what was saved.
@@ -112,10 +115,11 @@ The proofs begin once a line has been read, and end before a reply is put into w
 
 ## What's only tested
 - The counts of the twelve built-in stitches, against a list and a test knitter who knows them all.
-- Reading commands and the notation, the replies' wording, and that a stitch's counts can't change while a row uses it.
+- Reading commands and the notation, the replies' wording, that names ignore case, and that a stitch's counts can't change while a row uses it.
+- That `finish` marks the piece as finished and `cancel` goes back, each leaving the accepted steps alone. That's proved of a piece, but not of the commands.
 - That suggestions are found, move one count a short way, and come in a sensible order. All but the order is tried on generated pieces, with nested brackets, open repeats, short rows, holders and repeats of steps.
 - The printed text. The test knitter follows it stitch by stitch after generated dialogues, and each size has to match the pattern entered for that size alone.
-- Quotas, two connections to one pattern, and that a confirmed change survives a crash or a power failure.
+- Quotas, the limit on a search for suggestions, the memory that's reserved for a long reply, two connections to one pattern, and that a confirmed change survives a crash or a power failure.
 - That the whole server refuses a key that's nearly right, keeps keys off its disk and out of its log, and answers each of two designers as if she were alone.
 
 ## The code
