@@ -1,12 +1,7 @@
 # Notes
 
 ## Open questions
-- **May a piece be finished with live stitches on the needle?** The spec only forbids stitches that are set aside. So it may, as for grafting, and the instructions say how many remain.
-- **What is a row that isn't "full"?** It's taken to be a short row, which turns before the end. The stitches available to the next row are those between the turn and the edge. That goes for a `round` too, so after `short k10` on 40 stitches, `round k10` is accepted. The alternative is to require a round to start with every live stitch available.
-- **Should a pattern outlive its connection?** The spec doesn't say. A sweater takes hours to enter, so every change is saved, and a secret key opens the pattern again.
-- **Should a pattern ever expire?** Anyone may start one, and it stays in memory until it's erased. An address can add about 150 MB a day, so enough addresses or days still fill the server. The alternatives are to drop patterns that nobody has opened for a long time, or to admit only known designers.
-- **Should a note's numbers be split by size?** A note is printed as it stands, so every knitter sees all of `note Work 30/32/34 cm`. Splitting it would also catch a fraction or a date, unless it had a notation of its own.
-- **Should a refused line stop a file?** A line that gets `ERR` is skipped, and later lines still run, so look for `ERR` after sending a file. A piece can then be finished with a mistyped row missing. After a refused `new` or `piece`, the steps go to the pattern or piece that was open before. The alternative is to refuse everything until the designer acknowledges the error.
+There are none.
 
 ## Rules that must always hold
 1. Every full row that was accepted uses exactly the stitches available, in every size.
@@ -16,8 +11,16 @@
 5. A suggested repair makes the row fit in every size, and leaves alone the sizes that were right.
 6. A knitter's instructions have the counts for her size, and no others.
 7. A change that the server confirmed is never lost, and nobody sees my pattern without its key.
+8. After `strict`, nothing that I sent after a refused line is carried out.
+9. Of a list in braces, a knitter sees her own size's entry and no other.
 
 ## Other rules
+- A piece may be finished with live stitches, and the instructions say how many remain.
+- A row that isn't full is a short row. A `round` straight after one works only the stitches up to the edge, since that's how a knitter gets back to the start of the round.
+- Patterns are saved under a key, and never expire.
+- `strict` gets OK at any time, lasts until its connection closes, and isn't saved. From then on, a line that would get ERR gets `BYE Line N: ` and the same words, where N counts all of the connection's lines from 1. Every earlier reply still arrives, and what it confirmed stays saved. REPAIR doesn't close the connection, and any other BYE keeps its words.
+- In a note, braces hold one entry for each size, or one for all, separated by slashes. A size's instructions show its entry without the braces or any spaces around it, and `list` shows the note as typed. A note is refused if a list has the wrong number of entries or an empty one, or if its braces are nested or unmatched. An entry that's only spaces is empty.
+- A note that was saved before braces had a meaning, and that breaks those rules, is printed whole as it stands. That's the one exception to rule 9, and it doesn't stop its pattern from being opened, edited or finished.
 - Repair mode shows only the first step that doesn't fit. Until every step fits, plain new steps are refused, though `change`, `insert` and `delete` work, and `cancel` drops all of those edits. Other pieces can be worked on meanwhile, and a repair survives a lost connection.
 - A suggestion moves one count by up to 50, and never to 0. That count is in the broken step, the latest repeat or the latest cast-on, with up to three suggestions for each. Later steps may then need repairs of their own. A huge row or piece may get fewer suggestions, or none.
 - A count inside brackets that's the same in all sizes is never suggested to differ by size.
@@ -32,5 +35,5 @@
 - Once one connection changes a pattern, any other has to `open` it again.
 - The connection closes after a wrong key, an unknown command or a line that isn't clean UTF-8 text before a pattern is open, an overlong line, a failed save, or an hour of silence.
 - A pattern has at most 20 sizes, 50 pieces, 500 stitches in its dictionary, 5,000 steps and 30,000 instructions. One size of a piece has at most 100,000 live stitches, 50 holders, and 300,000 instructions with its rows repeated. A step, a stitch or a pair of brackets counts as one instruction, and a hold or a resume as ten.
-- A line has at most 8,192 bytes and 16 levels of brackets. A name has 40 bytes (a stitch's 24), and a title, note or meaning has 200.
+- A line has at most 8,192 bytes and 16 levels of brackets. A name has 40 bytes (a stitch's 24), and a title, note or meaning has 200, as typed.
 - In any 24 hours, an address may start 200 patterns and add 150,000 instructions to patterns. Deleting earns none back. Beyond that, a line that would add more isn't saved and closes the connection, while other commands still work. A restart clears these counts.
