@@ -9,6 +9,8 @@ Connect with any line-by-line client, such as netcat, and type `help`. This send
 
     exec 3<> /dev/tcp/127.0.0.1/7070; cat examples/sweater.txt >&3; cat <&3
 
+Begin a file with `strict`, as that one does. The first line that's refused then gets `BYE Line N: …`, with its number in the file, and no later line is carried out. Without it, that line gets `ERR` and the rest still run.
+
 Every change is saved. `new` gives you a secret key, which is the only way back to the pattern. Patterns are kept in memory, and printing the largest takes a server with 512 MB. Anyone who can connect may start a pattern, and the connection isn't encrypted, so use a tunnel on a network that you don't trust.
 
 ## A dialogue
@@ -79,6 +81,7 @@ The last three kinds can't go inside brackets.
 | `status`, `list` | Shows the piece's counts or its mismatch, or lists its steps. |
 | `finish` | Finishes the piece, and prints it for each size. |
 | `print`, `print SIZE` | Prints the whole pattern, once every piece is finished. |
+| `strict` | For the rest of the connection, turns an `ERR` into a `BYE` that names the line. `REPAIR` still leaves it open. |
 | `help`, `quit` | Lists the commands, or ends the dialogue. |
 
 ## What's proved

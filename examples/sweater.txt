@@ -1,3 +1,4 @@
+strict
 # A top-down sweater with a round yoke, in nine sizes.
 new XS/S/M/L/XL/2X/3X/4X/5X Harbour Sweater
 stitch RLI uses 0 makes 1 right lifted increase

@@ -8,6 +8,7 @@ const max_name_size = 40
 const max_prose_size = 200
 
 pub const help = """
+  strict                  at the top of a file: stop at the first line that's refused
   new S/M/L TITLE         start a pattern in those sizes, and get its key
   open KEY, erase KEY     come back to a pattern, or remove it for good
   stitch cdd uses 3 makes 1 MEANING
@@ -36,6 +37,7 @@ pub type Request =
   | blank
   | unknown(reason: Text)  // It isn't a line of this protocol at all.
   | help
+  | strict
   | quit
   | new(sizes: List<Text>, title: Text)
   | open(key: Text)
@@ -75,6 +77,7 @@ pub fn parse(bytes: [u8]) -> Request {
   (verb, rest) = first_word(line)
   match (verb.lower_ascii(), rest) {
     ("help", _) => :help
+    ("strict", "") => :strict
     ("quit", "") => :quit
     ("new", _) => {
       (sizes, title) = first_word(rest)

@@ -28,7 +28,7 @@ pub const options: listener.Options = listener.Options {
 
 const wrong_key = Reply { status: :bye, message: "No pattern has that key." }
 
-type Session { address: u64, handle: Handle? = none }
+type Session { address: u64, handle: Handle? = none, is_strict: Bool = false }
 
 pub fn handle_connection(edit connection: listener.Connection) {
   // These are the ways to the shelf that privacy.stet covers.
@@ -46,11 +46,12 @@ pub fn handle_connection(edit connection: listener.Connection) {
       or (last rate.spend(_, _, spent) returned true and spent == update.growth())
   }
 
-  var session = Session { address: connection.source() }
+  var session = Session { address: connection.source() }, line_number = 0
   connection.send("OK Knitting Rows. Begin with new, open or help.\n")
   loop {
     connection.mark_idle()  // A shutdown doesn't wait for a connection that is between requests.
     line = connection.read_line(max_line_size)
+    line_number += 1
     answer = session.answer(edit connection, line) catch e {
       match e {
         Refusal(refusal) => Reply { status: :err, message: refusal.reason }
@@ -59,7 +60,11 @@ pub fn handle_connection(edit connection: listener.Connection) {
       }
     }
 
-    reply = answer else continue
+    var reply = answer else continue
+    if session.is_strict and reply.status is :err {
+      reply = Reply { status: :bye, message: "Line {line_number}: {reply.message}" }
+    }
+
     connection.send(reply.text())
     connection.flush()  // or it would be held back until any lines after it had been saved too
     if reply.status is :bye { return }
@@ -82,6 +87,10 @@ fn Session.answer(edit self, edit connection: listener.Connection, line: [u8]) -
     :help => Reply {
       message: "Those are the commands.",
       details: protocol.help.lines().map(entry => "{entry}"),
+    }
+    :strict => {
+      @is_strict = true
+      Reply { message: "From here on, a refused line closes the connection." }
     }
     :quit => Reply { status: :bye, message: "Happy knitting." }
     :new(sizes, title) => @create(title, sizes)

@@ -93,8 +93,24 @@ def most_in_a_day():
     Designer("127.0.0.2").say("cast on 8")
 
 
+def strict_file(rows_behind):
+    """Closing with her lines unread would reset the connection, and lose the replies."""
+    file = "strict\nnew S Scarf\npiece Panel\n" + "help\n" * 20 + "row m1z\n"
+    with socket.create_connection(("127.0.0.1", PORT), 120) as connection:
+        connection.sendall((file + "row k to end\n" * rows_behind).encode())
+        time.sleep(3)  # She's slow to start reading.
+        replies = [line for line in connection.makefile() if not line.startswith(" ")]
+    assert [reply[:3] for reply in replies] == ["OK "] * 24 + ["BYE"], replies
+    assert replies[-1] == "BYE Line 24: There's no stitch called m1z. Define it with stitch.\n"
+
+
+def strict_files():
+    with ThreadPoolExecutor(3) as pool:
+        list(pool.map(strict_file, [0, 20_000, 1_000_000]))
+
+
 command = [os.environ["PROGRAM"], "--listen", f"127.0.0.1:{PORT}"]
-for scenario in [many_at_once, most_in_a_day]:
+for scenario in [many_at_once, most_in_a_day, strict_files]:
     with subprocess.Popen(command, stdout=subprocess.PIPE) as server:
         try:
             server.stdout.readline()
