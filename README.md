@@ -106,6 +106,9 @@ The first three groups are about carrying out one command on one pattern. The co
 - `print` succeeds exactly when there are pieces, any size that it names exists, and every piece is finished, needs no repair, and fits in every size with nothing left aside.
 - A bracketed repeat that's simplified for one size still has just that size's stitches, in order. The rest of the printed text is only tested.
 
+**Strict files**
+- `strict` is never refused. Once a line after it has been refused, no later line of that connection is carried out. The `BYE`'s words and line number, that the replies arrive, and that nothing else stops a file are only tested.
+
 **Saving and keys.** These trust Stet's store to keep what it's given.
 - No change to the store can save a piece that's checked in the wrong number of sizes, has an accepted row that doesn't fit, or is finished with stitches set aside. The proof starts from an empty store, so it doesn't cover files that were written in any other way.
 - Whatever a stranger opens, reads, saves, creates or erases with her keys, my pattern is left alone, and her answers and refusals don't depend on it or on whether it exists. A stranger is anyone whose keys have a different SHA-256 from mine. The key that's hashed is all that was typed, and a new one is 16 random bytes.

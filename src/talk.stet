@@ -46,9 +46,16 @@ pub fn handle_connection(edit connection: listener.Connection) {
       or (last rate.spend(_, _, spent) returned true and spent == update.growth())
   }
 
+  // **Strict files.** Once a line has been refused after `strict`, no other is looked at.
+  claim before Session.answer(_, _, _) { is_nothing_refused_since_strict() }
+
   var session = Session { address: connection.source() }, line_number = 0
   connection.send("OK Knitting Rows. Begin with new, open or help.\n")
   loop {
+    invariant is_nothing_refused_since_strict()
+    invariant session.is_strict
+      or every Session.answer(_, _, earlier) returned _ { not is_strict_command(earlier) }
+
     connection.mark_idle()  // A shutdown doesn't wait for a connection that is between requests.
     line = connection.read_line(max_line_size)
     line_number += 1
@@ -71,6 +78,17 @@ pub fn handle_connection(edit connection: listener.Connection) {
   }
 }
 
+spec fn is_strict_command(line: [u8]) -> Bool { protocol.parse(line) returns :strict }
+
+spec fn is_nothing_refused_since_strict() -> Bool {
+  after Session.answer(_, _, line) returned _ {
+    if is_strict_command(line) {
+      Session.answer never failed Refusal(_)
+        and Session.answer never returned some(Reply { status: :err, .. })
+    }
+  }
+}
+
 // A blank line or a comment gets no reply.
 fn Session.answer(edit self, edit connection: listener.Connection, line: [u8]) -> Reply? {
   // **Keys.** The shelf is given just the key that was typed, or a new one of 16 random bytes.
@@ -79,6 +97,10 @@ fn Session.answer(edit self, edit connection: listener.Connection, line: [u8]) -
   claim before shelf.create(key, _, _) {
     any Random.bytes(_) returned secret { secret.size == 16 and key == codec.hex(secret) }
   }
+
+  // `strict` is always accepted, and lasts.
+  claim if protocol.parse(line) returns :strict { succeeds and @is_strict }
+  claim if old @is_strict { @is_strict }
 
   match protocol.parse(line) {
     :blank => none
