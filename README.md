@@ -56,7 +56,7 @@ A piece is a numbered list of steps, and each of these lines adds one. Wherever 
 | `row …`, `round …` | A full row, which has to use exactly the stitches available. |
 | `short …` | A short row. It turns early, and the next row goes back to the edge. |
 | `repeat steps 2-3 4/5/6 times` | Works those rows that many more times. |
-| `note TEXT` | Is printed as it stands. |
+| `note Work until {30/32.5/35} cm` | Text for the knitter. Braces hold one entry for each size, or one for all, and she sees only her own. Anything outside braces, such as `1/2 inch`, is printed as it stands. |
 
 A row's instructions are separated by commas.
 
@@ -134,7 +134,7 @@ The first three groups are about carrying out one command on one pattern. The co
 | main, talk, shelf, privacy | The listener, one connection, the saved patterns, and the proof that they stay hidden |
 | protocol, dialogue, reports, reply | Requests, carrying them out, and what's said back |
 | pattern, piece, renumbering, dictionary, quotas | A design, and the rules for changing it |
-| notation, reading, writing | Steps as data, and as text |
+| notation, reading, writing, notes | Steps as data and as text, and the lists in a note |
 | counting, needles, knitting | Checking a repeat, a row and a piece |
 | by_hand, one_size, editing, commands | The terms that claims are stated in |
 | repairs, slots, instructions | Suggestions, the counts that they vary, and what's printed for knitters |

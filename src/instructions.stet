@@ -3,6 +3,7 @@ import ./by_hand { all_written_out, number, repeated, written_out }
 import ./knitting
 import ./needles { Needles }
 import ./notation { Motif, Part, Row, Run, Step, stitch_names }
+import ./notes
 import ./pattern { Pattern }
 import ./piece { Printable }
 import ./writing { range_text, stitches_text }
@@ -12,7 +13,7 @@ pub fn for_size(pattern: Pattern, pieces: [Printable], size: Size) -> List<Text>
   for printable in pieces {
     steps = printable.piece.accepted
     body.push("== {printable.piece.name} ==")
-    body.append(piece_lines(steps, size))
+    body.append(piece_lines(steps, size, pattern.sizes.size))
     for step in steps {
       if step is :row(row) { used.add_all(stitch_names([:row(row_in_size(row, size))])) }
     }
@@ -28,7 +29,7 @@ pub fn for_size(pattern: Pattern, pieces: [Printable], size: Size) -> List<Text>
   heading + body
 }
 
-fn piece_lines(steps: [Step], size: Size) -> List<Text> {
+fn piece_lines(steps: [Step], size: Size, size_count: Size) -> List<Text> {
   // Repeats differ by size, so each size numbers its own rows.
   var lines = List<Text>(), work = Needles {}, row_numbers = List<Int>(), next_row = 1
   for at, step in steps {
@@ -42,7 +43,7 @@ fn piece_lines(steps: [Step], size: Size) -> List<Text> {
       :cast_on(count) => if count[size] > 0 {
         lines.push("Cast on {stitches_text([count[size]])}.")
       }
-      :note(text) => lines.push(text)
+      :note(text) => lines.push(notes.in_size(text, size, size_count))
       :row(row) => {
         label = capitalized("{noun([step])} {next_row}")
         lines.push("{label}: {row_text(row_in_size(row, size))}. ({live})")

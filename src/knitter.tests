@@ -145,6 +145,7 @@ type Shape =
   | resume
   | repeat
   | cast_on
+  | note
 
 type Action = add | change(Small) | insert(Small) | delete(Small)
 type BuiltIn = k | p | sl | yo | m1 | kfb | k2tog | p2tog | ssk | co | pu | bo
@@ -165,6 +166,7 @@ fn Move.line(self) -> Text {
     :resume => "row k {a} , resume arm, k to end"
     :repeat => "repeat steps 2-{2 + @a[0] % 2} {b} times"
     :cast_on => "cast on {a}"
+    :note => "note Work \{{a}} cm or \{ {b} } in."
   }
 
   match @action {

@@ -84,7 +84,7 @@ pub fn Pattern.instruction_count(self) -> Int {
   @pieces.sum(piece => max(piece.accepted.sum(written), piece.steps().sum(written)))
 }
 
-// The bytes in its title, names, meanings and notes, which are printed as they stand.
+// The bytes in its title, names, meanings and notes, which is the most that one size prints.
 pub fn Pattern.prose_size(self) -> Int {
   var size = @title.size
   for known in @stitches.definitions { size += known.stitch.name.size + known.meaning.size }

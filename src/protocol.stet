@@ -22,7 +22,7 @@ pub const help = """
     round k10, hold 8/9/10 as sleeve, k to end
     round resume sleeve, k to end
     short k12
-    note TEXT
+    note Work until \{30/32.5/35} cm
   change N STEP, insert N STEP, delete N
                           edit step N, and recheck the later ones
   pick N, fix STEP, cancel

@@ -2,6 +2,7 @@
 import scan
 import ./dictionary { Dictionary, name_bytes }
 import ./notation { Count, Motif, Numbers, Part, Repeat, Row, RowKind, Run, Step }
+import ./notes
 import ./protocol
 import ./reply { Refusal }
 
@@ -12,7 +13,11 @@ type Reader { input: scan.Scanner, stitches: read Dictionary, size_count: Size }
 
 pub fn read_step(line: Str, stitches: Dictionary, size_count: Size) -> Step {
   (verb, rest) = protocol.first_word(line)
-  if verb.equals_no_case_ascii("note") { return :note(protocol.prose(rest, "note")) }
+  if verb.equals_no_case_ascii("note") {
+    note = protocol.prose(rest, "note")
+    notes.check_lists(note, size_count)
+    return :note(note)
+  }
 
   lower = line.lower_ascii()
   var reader = Reader { input: scan.new(lower), stitches, size_count }

@@ -1,0 +1,131 @@
+import ./pattern { Pattern }
+import ./samples { pattern_of, say }
+
+const lengths = `Work until {30/32.5/35} cm or { 11¾ / 12¾ / 13¾ } in, then 1/2 inch in {rib}.`
+
+fn vest_with_lengths() -> Pattern { pattern_of(["cast on 10", "row k to end", "note {lengths}"]) }
+
+test "each size is printed with its own entries, and the note is listed as typed" {
+  var vest = vest_with_lengths()
+  small = "  Work until 30 cm or 11¾ in, then 1/2 inch in rib."
+  medium = "  Work until 32.5 cm or 12¾ in, then 1/2 inch in rib."
+  large = "  Work until 35 cm or 13¾ in, then 1/2 inch in rib."
+  expect notes_in(say(edit vest, "finish")) == [small, medium, large]
+  expect notes_in(say(edit vest, "print")) == [small, medium, large]
+  expect notes_in(say(edit vest, "print M")) == [medium]
+  expect say(edit vest, "list").contains("  3. note {lengths}\n")
+}
+
+fn notes_in(printed: Str) -> List<Text> {
+  printed.lines().filter(line => line.contains("until")).map(line => "{line}")
+}
+
+test "a note with a bad list is refused, however it's entered" {
+  (note, reason) = each(
+    (`{30/32} cm`, `{30/32} is 2 entries, for 3 sizes.`),
+    (`{1/2/3/4}`, `{1/2/3/4} is 4 entries, for 3 sizes.`),
+    (`{1/2/3} or {4/5}`, `{4/5} is 2 entries, for 3 sizes.`),
+    (`{30//34} cm`, `{30//34} has an empty entry.`),
+    (`{30/32/ } cm`, `{30/32/ } has an empty entry.`),
+    (`{}`, `{} has an empty entry.`),
+    (`{30/32/34 cm`, `The note has a { with no } after it.`),
+    (`30} cm`, `The note has a } with no { before it.`),
+    (`{30}} cm`, `The note has a } with no { before it.`),
+    (`{a/{b}/c}`, "A note's braces can't be nested."),
+  )
+  var vest = vest_with_lengths()
+  _ = say(edit vest, "finish")
+  for verb in ["note", "insert 3 note", "change 3 note"] {
+    expect say(edit vest, "{verb} {note}") == "ERR {reason}"
+    expect say(edit vest, "status") == "OK Back, 3 steps, finished: 10 sts live."
+  }
+
+  expect say(edit vest, "row k9").contains("REPAIR")
+  expect say(edit vest, "fix note {note}") == "ERR {reason}"
+  expect say(edit vest, `fix note {1/2/3}`) == "OK Back, 4 steps: 10 sts live."
+}
+
+test "the limit on a note counts it as typed" {
+  var vest = pattern_of([])
+  expect say(edit vest, "note \{{" ".repeat(193)}1/2/3}").starts_with("OK")
+  expect say(edit vest, "note \{{" ".repeat(194)}1/2/3}")
+    == "ERR The note is longer than 200 bytes."
+}
+
+test "a pattern in one size takes lists of one entry" {
+  var scarf = Pattern("Scarf", ["One"])
+  scarf.turn_to("Panel")
+  expect say(edit scarf, `note {1/2} inch`) == `ERR {1/2} is 2 entries, for 1 size.`
+  _ = say(edit scarf, `note Work until {2} m`)
+  expect notes_in(say(edit scarf, "finish")) == ["  Work until 2 m"]
+}
+
+// A word processor may put a no-break space beside a number.
+expect in_size("\{1/\u{a0}2 cm\u{a0}/3}", 1, 3) == "2 cm"
+
+test "a note that was saved with bad braces is printed whole, and doesn't get in the way" {
+  note = each(`Use {A/B} or {1/2/3}`, `Use {1/2/3} or {A/B}`, `Use {1/2/3} :-}`, `Use {1/2/3} {`)
+  var vest = pattern_of(["cast on 10"])
+  vest.piece().add(:note(note))  // as it was saved before notes were checked
+  _ = say(edit vest, "finish")
+  expect say(edit vest, "print").count("\n  {note}\n") == 3
+  expect say(edit vest, "row k to end").starts_with("OK")
+  expect say(edit vest, "change 1 cast on 12").starts_with("OK")
+  expect say(edit vest, "finish").count("\n  {note}\n") == 3
+}
+
+// ## A slow model
+
+// Reads a note one character at a time, and returns none if it breaks a rule.
+fn model(note: Str, size: Size, size_count: Size) -> Text? {
+  var text = "", entries = List<Text>()
+  for char in note.chars {
+    is_in_list = not entries.is_empty()
+    if char == '{' {
+      if is_in_list { return none }
+      entries.push("")
+    } else if char == '}' {
+      if entries.size != 1 and entries.size != size_count { return none }
+      if entries.any(entry => entry.is_blank()) { return none }
+      text.add((entries.get(size) else entries[0]).trim())
+      entries.clear()
+    } else if not is_in_list {
+      text.push_char(char)
+    } else if char == '/' {
+      entries.push("")
+    } else {
+      entries[entries.size - 1].push_char(char)
+    }
+  }
+
+  if entries.is_empty() { text } else { none }
+}
+
+const fragments: List<Text> = [
+  `{`,
+  `}`,
+  "/",
+  " ",
+  "a",
+  "¾ in",
+  `{b}`,
+  `{1/ 2}`,
+  `{ 3 /4/5 6}`,
+  `{7/8`,
+  `/9}`,
+]
+
+type Choices = List<u8> where it.size <= 8
+
+test "any note is refused or printed just as the model says" (choices: Choices) {
+  note = choices.map(choice => fragments[Int(choice) % fragments.size]).join("")
+  for size_count in 1..=3 {
+    var is_accepted = true
+    check_lists(note, size_count) catch _ { is_accepted = false }
+    for size in 0..size_count {
+      expected = model(note, size, size_count)
+      expect is_accepted == (expected is not none)
+      expect in_size(note, size, size_count) == (expected else note)
+    }
+  }
+}
