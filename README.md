@@ -85,7 +85,7 @@ The last three kinds can't go inside brackets.
 | `help`, `quit` | Lists the commands, or ends the dialogue. |
 
 ## What's proved
-The proofs begin once a line has been read, and end before a reply is put into words. They take each stitch's counts as given, and cover only commands that don't panic. src/by_hand.stet says what it means for steps to fit.
+The proofs begin once a line has been read, and end before a reply is put into words, apart from a note's text. They take each stitch's counts as given, and cover only commands that don't panic. src/by_hand.stet says what it means for steps to fit.
 
 The first three groups are about carrying out one command on one pattern. The connection may still turn that command away, if the pattern was changed elsewhere, the server is full or a daily quota is spent. That it saves a change before confirming it is only tested.
 
@@ -104,7 +104,12 @@ The first three groups are about carrying out one command on one pattern. The co
 **Finishing and printing**
 - A piece can be finished exactly when it has steps, needs no repair, and no size has stitches set aside.
 - `print` succeeds exactly when there are pieces, any size that it names exists, and every piece is finished, needs no repair, and fits in every size with nothing left aside.
-- A bracketed repeat that's simplified for one size still has just that size's stitches, in order. The rest of the printed text is only tested.
+- A bracketed repeat that's simplified for one size still has just that size's stitches, in order. The rest of the printed text, apart from notes, is only tested.
+
+**Notes**
+- A note is accepted only if its braces are matched and not nested, and each list has one entry or one for each size, none of them empty. That every such note is accepted is only tested.
+- An accepted note's text for one size has just that size's entry in place of each list, without the spaces around it, and is otherwise as typed. That each knitter's instructions get the text for her size is only tested.
+- A saved note that breaks those rules is given whole, as it stands.
 
 **Strict files**
 - `strict` is never refused. Once a line after it has been refused, no later line of that connection is carried out. The `BYE`'s words and line number, that the replies arrive, and that nothing else stops a file are only tested.
@@ -124,7 +129,8 @@ The first three groups are about carrying out one command on one pattern. The co
 - Reading commands and the notation, the replies' wording, that names ignore case, and that a stitch's counts can't change while a row uses it.
 - That `finish` marks the piece as finished and `cancel` goes back, each leaving the accepted steps alone. That's proved of a piece, but not of the commands.
 - That suggestions are found, move one count a short way, and come in a sensible order. All but the order is tried on generated pieces, with nested brackets, open repeats, short rows, holders and repeats of steps.
-- The printed text. The test knitter follows it stitch by stitch after generated dialogues, and each size has to match the pattern entered for that size alone.
+- The printed text. The test knitter follows it stitch by stitch after generated dialogues, and each size has to match the pattern entered for that size alone, notes included.
+- That a generated file does the same with `strict` as without it, up to its first `ERR`, and that a generated note is refused or printed as a slow model says.
 - Quotas, the limit on a search for suggestions, the memory that's reserved for a long reply, two connections to one pattern, and that a confirmed change survives a crash or a power failure.
 - That the whole server refuses a key that's nearly right, keeps keys off its disk and out of its log, and answers each of two designers as if she were alone.
 

@@ -10,10 +10,16 @@ pub fn check_lists(note: Str, size_count: Size) { _ = read_spans(note, size_coun
 
 // The note as it's printed for one size.
 pub fn in_size(note: Str, size: Size, size_count: Size) -> Text {
+  // **Her own entries.** Each list gives way to just this size's entry, and the rest is unchanged.
+  claim if read_spans(note, size_count) returns spans { result == as_printed(spans, size) }
+  claim if read_spans(note, size_count) fails { result == note }
+
   // Only a note that was saved before braces had a meaning can break the rules.
   spans = read_spans(note, size_count) catch Refusal(_) { return note }
   var text = ""
-  for span in spans {
+  for at, span in spans {
+    invariant text == as_printed(spans[..at], size)
+
     text.add(match span {
       :plain(words) => words
       :list(entries) => unicode.trim(entries[if entries.size == 1 { 0 } else { size }])
@@ -24,8 +30,17 @@ pub fn in_size(note: Str, size: Size, size_count: Size) -> Text {
 }
 
 fn read_spans(note: Str, size_count: Size) -> List<Span> {
+  // The spans are the whole note, and every brace in it is one end of a list that keeps the rules.
+  claim if succeeds { as_typed(result) == note }
+  claim if succeeds {
+    every span in result { is_proper(span, size_count) }
+  }
+
   var spans = List<Span>(), rest = note
   loop {
+    invariant as_typed(spans) + rest == note
+    invariant every span in spans { is_proper(span, size_count) }
+
     (words, opened) = rest.cut('{')
     if words.has('}') { fail Refusal("The note has a } with no \{ before it.") }
     spans.push(:plain(words))
@@ -37,6 +52,11 @@ fn read_spans(note: Str, size_count: Size) -> List<Span> {
 }
 
 fn read_entries(list: Str, size_count: Size) -> List<Str> {
+  claim if succeeds { result.join("/") == list }
+  claim if succeeds and not list.has('{') and not list.has('}') {
+    is_proper(:list(result), size_count)
+  }
+
   entries = list.split('/').list()
   if entries.any(entry => unicode.trim(entry).is_empty()) {
     fail Refusal("\{{list}} has an empty entry.")
@@ -49,4 +69,36 @@ fn read_entries(list: Str, size_count: Size) -> List<Str> {
   }
 
   entries
+}
+
+// ## The terms of the claims
+
+pub spec fn has_proper_lists(note: Str, size_count: Size) -> Bool {
+  read_spans(note, size_count) returns _
+}
+
+spec fn as_typed(spans: [Span]) -> [u8] {
+  last = spans.last() else return []
+  as_typed(spans[..spans.size - 1]) + match last {
+    :plain(words) => words.bytes
+    :list(entries) => ['{'] + entries.join("/") + ['}']
+  }
+}
+
+spec fn as_printed(spans: [Span], size: Int) -> [u8] {
+  last = spans.last() else return []
+  as_printed(spans[..spans.size - 1], size) + match last {
+    :plain(words) => words.bytes
+    :list([for_all]) => unicode.trim(for_all).bytes
+    :list(entries) => unicode.trim(entries.get(size) else "").bytes
+  }
+}
+
+spec fn is_proper(span: Span, size_count: Int) -> Bool {
+  match span {
+    :plain(words) => not words.has('{') and not words.has('}')
+    :list(entries) => (entries.size == 1 or entries.size == size_count) and every entry in entries {
+      not (entry.has('{') or entry.has('}') or entry.has('/') or unicode.trim(entry).is_empty())
+    }
+  }
 }

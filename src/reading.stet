@@ -12,6 +12,9 @@ const digits = ascii_set("0123456789")
 type Reader { input: scan.Scanner, stitches: read Dictionary, size_count: Size }
 
 pub fn read_step(line: Str, stitches: Dictionary, size_count: Size) -> Step {
+  // A note with a bad list would be printed whole, with every size's entries.
+  claim if succeeds and result is :note(text) { notes.has_proper_lists(text, size_count) }
+
   (verb, rest) = protocol.first_word(line)
   if verb.equals_no_case_ascii("note") {
     note = protocol.prose(rest, "note")
