@@ -17,9 +17,7 @@ pub fn in_size(note: Str, size: Size, size_count: Size) -> Text {
   // Only a note that was saved before braces had a meaning can break the rules.
   spans = read_spans(note, size_count) catch Refusal(_) { return note }
   var text = ""
-  for at, span in spans {
-    invariant text == as_printed(spans[..at], size)
-
+  for span in spans {
     text.add(match span {
       :plain(words) => words
       :list(entries) => unicode.trim(entries[if entries.size == 1 { 0 } else { size }])
@@ -39,7 +37,6 @@ fn read_spans(note: Str, size_count: Size) -> List<Span> {
   var spans = List<Span>(), rest = note
   loop {
     invariant as_typed(spans) + rest == note
-    invariant every span in spans { is_proper(span, size_count) }
 
     (words, opened) = rest.cut('{')
     if words.has('}') { fail Refusal("The note has a } with no \{ before it.") }

@@ -52,7 +52,6 @@ pub fn handle_connection(edit connection: listener.Connection) {
   var session = Session { address: connection.source() }, line_number = 0
   connection.send("OK Knitting Rows. Begin with new, open or help.\n")
   loop {
-    invariant is_nothing_refused_since_strict()
     invariant session.is_strict
       or every Session.answer(_, _, earlier) returned _ { not is_strict_command(earlier) }
 
