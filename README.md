@@ -132,6 +132,7 @@ The first three groups are about carrying out one command on one pattern. The co
 - The printed text. The test knitter follows it stitch by stitch after generated dialogues, and each size has to match the pattern entered for that size alone, notes included.
 - That a generated file does the same with `strict` as without it, up to its first `ERR`, and that a generated note is refused or printed as a slow model says.
 - Quotas, the limit on a search for suggestions, the memory that's reserved for a long reply, two connections to one pattern, and that a confirmed change survives a crash or a power failure.
+- That a browser which is sent to the port is turned away at its first line.
 - That the whole server refuses a key that's nearly right, keeps keys off its disk and out of its log, and answers each of two designers as if she were alone.
 
 ## The code

@@ -65,6 +65,29 @@ test "a comment gets no reply, even in Latin-1" {
   })
 }
 
+test "a designer's first line may look like HTTP" {
+  with_server(() => {
+    expect send("ann", "#  HTTP/\nquit") == "BYE Happy knitting."
+    expect send("bea", "new S HTTP/2").starts_with("OK Started HTTP/2.")
+  })
+}
+
+test "a web page can't have a browser run commands by HTTP, TLS or STUN" {
+  opening = each(
+    concat([each("GET", "HEAD", "POST", "OPTIONS"), " / HTTP/1.1\r\nHost: knit\r\n\r"]),
+    concat(["POST /", "x".repeat(9_000), " HTTP/1.1\r"]),
+    concat([[0x16, 0x03, 0x01, 0x02, 0x00, 0x01]]),
+    concat([[0x00, 0x01, 0x00, 0x00, 0x21, 0x12, 0xa4, 0x42]]),
+  )
+  with_server(() => {
+    key = start_hat("ann")
+    [reply] =
+      send("browser", concat([opening, "\nerase {key}"])).lines() else panic("a later line was run")
+    expect reply.starts_with("BYE ")
+    expect send("again", "open {key}") == "OK Hat, in sizes S/M."
+  })
+}
+
 type Noise = List<u8> where it.size <= 30
 
 test "whatever its bytes, a stranger's line is her last unless it's a comment" (noise: Noise) {

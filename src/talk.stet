@@ -24,6 +24,9 @@ pub const options: listener.Options = listener.Options {
   request_read_timeout: 10m,
   shutdown_timeout: 4s,
   files_per_connection: 0,
+  // The listener would drop a designer whose first line only looks like HTTP. A real browser is
+  // turned away by `Session.answer`, since its first line is never a command.
+  http: true,
 }
 
 const wrong_key = Reply { status: :bye, message: "No pattern has that key." }
