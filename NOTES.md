@@ -13,6 +13,8 @@ There are none.
 7. A change that the server confirmed is never lost, and nobody sees my pattern without its key.
 8. After `strict`, nothing that I sent after a refused line is carried out.
 9. Of a list in braces, a knitter sees her own size's entry and no other.
+10. No stitch crosses a marker. In every size, a section's count changes only by what I work, cast on, set aside or resume in it, or when a marker splits or joins it.
+11. The sections printed for a knitter are the ones that she has on her needles.
 
 ## Other rules
 - A piece may be finished with live stitches, and the instructions say how many remain.
@@ -28,12 +30,18 @@ There are none.
 - A repeat of steps covers earlier rows and the notes between them, but no cast-on or other repeat. It follows its rows when steps are inserted or deleted, and takes in a step that's inserted among them. Its only row can't be deleted.
 - While a row uses a stitch, only that stitch's meaning can be redefined, and its name keeps its spelling. A name can't be another's once all its final digits are dropped, as `k2` would be.
 - A holder belongs to one piece, takes one lot of stitches at a time, and is resumed whole. `resume` needs that holder in every size that works the row.
+- A short row leaves each marker on the needle that it's on, even at the turn or the edge. A `round` straight after one doesn't turn the work back.
+- `to last` passes markers, as `to end` does. A hold of 0 stitches slips none.
+- Every reply that gives a piece's counts gives its sections too, apart from `finish`.
+- `place`, `slip`, `remove` and `marker` can still be the names of stitches. Only the two words together mean a marker, and a stitch such as `pm` is never one.
+- In a piece that has markers, a full row or round in which a size works nothing reads `k0`. Elsewhere it reads `turn`, which here would put the markers out.
+- A suggestion may move the count in `before marker`, as it may that in `to last`. It never gives a count to a plain `to marker`.
 - A short row can't cross the start of a round. Right and wrong sides aren't tracked.
 - A row on empty needles is a mismatch, unless it makes stitches or resumes a holder. A size may work 0 stitches of a short row, and so 0 on the way back.
 - Names, and the first word of a command, ignore the case of ASCII letters.
 - An erased pattern may stay in the server's files for up to a day.
 - Once one connection changes a pattern, any other has to `open` it again.
 - The connection closes after a wrong key, an unknown command or a line that isn't clean UTF-8 text before a pattern is open, an overlong line, a failed save, or an hour of silence.
-- A pattern has at most 20 sizes, 50 pieces, 500 stitches in its dictionary, 5,000 steps and 30,000 instructions. One size of a piece has at most 100,000 live stitches, 50 holders, and 300,000 instructions with its rows repeated. A step, a stitch or a pair of brackets counts as one instruction, and a hold or a resume as ten.
+- A pattern has at most 20 sizes, 50 pieces, 500 stitches in its dictionary, 5,000 steps and 30,000 instructions. One size of a piece has at most 100,000 live stitches, 50 holders, 20 markers at once, and 300,000 instructions with its rows repeated. A step, a stitch, a pair of brackets, or placing, slipping or removing a marker counts as one instruction, and any hold or a resume as ten.
 - A line has at most 8,192 bytes and 16 levels of brackets. A name has 40 bytes (a stitch's 24), and a title, note or meaning has 200, as typed.
 - In any 24 hours, an address may start 200 patterns and add 150,000 instructions to patterns. Deleting earns none back. Beyond that, a line that would add more isn't saved and closes the connection, while other commands still work. A restart clears these counts.
