@@ -45,6 +45,17 @@ pub spec fn made(stitches: [Stitch]) -> Int {
   stitches.sum(stitch => stitch.loops.makes)
 }
 
+// A marker has this many loops before it, and is slipped when one of the stitches needs the next.
+// This is how many loops have been made by then, or none if that stitch has loops on both sides.
+pub spec fn made_before_marker(stitches: [Stitch], loops: Int) -> Int? {
+  claim if result is some(count) { 0 <= count <= made(stitches) }
+
+  if stitches.size == 0 { return none }
+  earlier = stitches[..stitches.size - 1]
+  if used(earlier) > loops { return made_before_marker(earlier, loops) }
+  if used(earlier) == loops { made(earlier) } else { none }
+}
+
 // ## Rows
 // Each `after_` function is none if the knitter would be stuck.
 

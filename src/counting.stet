@@ -33,6 +33,44 @@ pub fn motif_loops(motif: Motif, size: Size) -> Loops? {
   }
 }
 
+// ## Where a marker falls
+
+// The loops of a motif and of each run inside it. With these at hand, a large motif needn't be
+// counted again for every marker and every level of brackets.
+pub type Tally { once: Loops, inner: List<Tally> = [] }
+
+pub fn Tally.new(motif: Motif, size: Size) -> Tally {
+  once = motif_loops(motif, size) else panic("a motif that's worked has been counted")
+  :group(runs) = motif else return Tally { once }
+  var inner = List<Tally>()
+  for run in runs {
+    inner.push(if run.times[size] == 0 { left_out } else { Tally(run.motif, size) })
+  }
+
+  Tally { once, inner }
+}
+
+const left_out = Tally { once: Loops { uses: 0, makes: 0 } }
+
+// The motif is repeated past a marker that has this many loops before it. Returns how many are made
+// before the marker is slipped, or none if one stitch would take loops from both sides of it.
+pub fn Tally.made_before(self, motif: Motif, size: Size, loops: Size) -> Size? {
+  var count = loops / @once.uses * @once.makes, rest = loops % @once.uses
+  :group(runs) = motif else return if rest == 0 { count } else { none }
+  for at, run in runs {
+    times = run.times[size]
+    inner = @inner[at]
+    if rest < times * inner.once.uses {
+      return count + try inner.made_before(run.motif, size, rest)
+    }
+
+    rest -= times * inner.once.uses
+    count += times * inner.once.makes
+  }
+
+  panic("a motif's runs use all of its loops")
+}
+
 proof fn later_runs_only_add(runs: [Run], count: Int, size: Int) {
   require 0 <= count <= runs.size
 
