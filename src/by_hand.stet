@@ -1,7 +1,10 @@
 // What a pattern means to someone who knits it. The other modules' claims are stated in these
 // terms. None of this is built, and it shares no function with the code that it judges.
+import ./markers { Markers, max_markers }
 import ./needles { Holder, Needles }
-import ./notation { max_count, Motif, Numbers, Part, Row, Run, Step, Stitch }
+import ./notation {
+  Count, Loops, MarkerAction, max_count, Motif, Numbers, Part, Row, RowKind, Run, Step, Stitch,
+}
 
 pub spec fn number(numbers: Numbers, size: Int) -> Int {
   claim 0 <= result <= max_count
@@ -45,6 +48,8 @@ pub spec fn made(stitches: [Stitch]) -> Int {
   stitches.sum(stitch => stitch.loops.makes)
 }
 
+// ## Markers
+
 // A marker has this many loops before it, and is slipped when one of the stitches needs the next.
 // This is how many loops have been made by then, or none if that stitch has loops on both sides.
 pub spec fn made_before_marker(stitches: [Stitch], loops: Int) -> Int? {
@@ -54,6 +59,37 @@ pub spec fn made_before_marker(stitches: [Stitch], loops: Int) -> Int? {
   earlier = stitches[..stitches.size - 1]
   if used(earlier) > loops { return made_before_marker(earlier, loops) }
   if used(earlier) == loops { made(earlier) } else { none }
+}
+
+// The markers once she has worked these stitches, from needles that had `ahead` and `behind`.
+pub spec fn after_passing(start: Markers, ahead: Int, behind: Int, stitches: [Stitch]) -> Markers? {
+  beyond = start.left.last() else return start
+  if ahead - beyond >= used(stitches) { return start }
+  count = try made_before_marker(stitches, ahead - beyond)
+  after_passing(try slipped(start, behind + count), ahead, behind, stitches)
+}
+
+pub spec fn slipped(start: Markers, behind: Int) -> Markers? {
+  if start.left.is_empty() or not (0 <= behind <= max_count) { return none }
+  Markers { left: start.left[..start.left.size - 1], right: start.right + [behind] }
+}
+
+// To a marker, a hold is like one stitch that uses all of its loops and makes none.
+pub spec fn as_stitch(count: Count) -> Stitch {
+  Stitch { name: "hold", loops: Loops { uses: count, makes: 0 } }
+}
+
+// The markers as the next row finds them, when this one has come to `end`.
+pub spec fn after_turning(end: Needles, kind: RowKind) -> Markers? {
+  if end.ahead + end.behind == 0 { return Markers {} }
+  if kind is :short {
+    return Markers { left: end.markers.right, right: end.markers.left }
+  }
+
+  all = end.markers.right + end.markers.left.map(_ => end.behind)
+  if kind is :row { return Markers { left: all } }
+  if all.any(before => before > end.behind) { return none }
+  Markers { left: all.reversed().map(before => end.behind - before) }
 }
 
 // ## Rows
@@ -68,7 +104,7 @@ pub spec fn stitches_of(start: Needles, part: Part, size: Int) -> [Stitch] {
       if used(once) == 0 { return [] }
       repeated(once, (start.ahead - number(leave, size)) / used(once))
     }
-    :hold(_, _) | :resume(_) => []
+    :hold(_, _) | :resume(_) | :marker(_) => []
   }
 }
 
@@ -76,32 +112,53 @@ pub spec fn after_part(start: Needles, part: Part, size: Int) -> Needles? {
   stitches = stitches_of(start, part, size)
   ahead = start.ahead - used(stitches)
   behind = start.behind + made(stitches)
+  markers = try after_passing(start.markers, start.ahead, start.behind, stitches)
   match part {
-    :run(_) => needles_with(ahead, behind, start.held)
+    :run(_) => needles_with(ahead, behind, start.held, markers)
     :fill(motif, leave) => {
       once = written_out(motif, size)
       if not (1 <= used(once) <= max_count and made(once) <= max_count) { return none }
       if ahead != number(leave, size) { return none }
-      needles_with(ahead, behind, start.held)
+      needles_with(ahead, behind, start.held, markers)
     }
-    :hold(name, counts) => {
-      if start.held.any(holder => holder.name == name) { return none }
-      count = number(counts, size)
-      needles_with(ahead - count, behind, start.held + [Holder { name, count }])
-    }
+    :hold(name, counts) => after_hold(start, name, number(counts, size))
     :resume(name) => {
       at = try start.held.find_where(holder => holder.name == name)
-      needles_with(ahead + start.held[at].count, behind, start.held.without(at))
+      needles_with(ahead + start.held[at].count, behind, start.held.without(at), markers)
     }
+    :marker(action) => needles_with(ahead, behind, start.held, try after_action(start, action))
   }
 }
 
-pub spec fn needles_with(ahead: Int, behind: Int, held: [Holder]) -> Needles? {
+pub spec fn after_hold(start: Needles, name: Text, count: Int) -> Needles? {
+  if not (0 <= count <= start.ahead) or start.held.any(holder => holder.name == name) {
+    return none
+  }
+
+  markers = try after_passing(start.markers, start.ahead, start.behind, [as_stitch(count)])
+  needles_with(start.ahead - count, start.behind, start.held + [Holder { name, count }], markers)
+}
+
+pub spec fn after_action(start: Needles, action: MarkerAction) -> Markers? {
+  Markers { left, right } = start.markers
+  is_at_marker = left.last() == start.ahead
+  match action {
+    :place if left.size + right.size < max_markers => Markers {
+      left,
+      right: right + [start.behind],
+    }
+    :slip if is_at_marker => slipped(start.markers, start.behind)
+    :remove if is_at_marker => Markers { left: left[..left.size - 1], right }
+    else => none
+  }
+}
+
+pub spec fn needles_with(ahead: Int, behind: Int, held: [Holder], markers: Markers) -> Needles? {
   if ahead < 0 or behind < 0 or ahead + behind > max_count or held.size > needles.max_holders {
     return none
   }
 
-  Needles { ahead, behind, held }
+  Needles { ahead, behind, held, markers }
 }
 
 pub spec fn after_parts(start: Needles, parts: [Part], size: Int) -> Needles? {
@@ -114,7 +171,7 @@ pub spec fn after_row(start: Needles, row: Row, size: Int) -> Needles? {
   if row.kind is not :short and end.ahead != 0 { return none }
   is_bare = start.ahead + start.behind == 0 and end.ahead + end.behind == 0
   if is_bare and not row.parts.any(part => part is :resume(_)) { return none }
-  needles_with(end.behind, end.ahead, end.held)
+  needles_with(end.behind, end.ahead, end.held, try after_turning(end, row.kind))
 }
 
 // All the stitches that she works for these instructions, one by one.
@@ -134,7 +191,8 @@ pub spec fn all_loops(work: Needles) -> Int { work.ahead + work.behind + set_asi
 // This is for the steps that a repeat covers, which aren't repeats themselves.
 pub spec fn after_plain_step(start: Needles, step: Step, size: Int) -> Needles? {
   match step {
-    :cast_on(count) => needles_with(start.ahead + number(count, size), start.behind, start.held)
+    :cast_on(count) =>
+      needles_with(start.ahead + number(count, size), start.behind, start.held, start.markers)
     :row(row) => after_row(start, row, size)
     :note(_) => start
     :repeat(_) => none

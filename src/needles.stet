@@ -1,7 +1,8 @@
 // The live stitches of one size, and what a row does to them.
 import ./by_hand { after_part, after_parts, after_row, all_loops, knitted, made, set_aside, used }
-import ./counting { motif_loops }
-import ./notation { Count, max_count, Part, Row }
+import ./counting { motif_loops, Tally }
+import ./markers { Markers, max_markers }
+import ./notation { Count, Loops, max_count, Motif, Part, Row, RowKind }
 
 pub const max_holders = 50
 
@@ -11,6 +12,7 @@ pub data Needles {
   ahead: Count = 0,   // on the left needle, and so available
   behind: Count = 0,  // on the right needle, which between rows is empty unless the last was short
   held: List<Holder> = [],
+  markers: Markers = Markers {},
 } where ahead + behind <= max_count and held.size <= max_holders
 
 pub type Problem =
@@ -23,8 +25,19 @@ pub type Problem =
   | not_held(Text)
   | too_many_stitches
   | too_many_holders
+  | no_marker                     // The left needle has none.
+  | short_of_marker(Count)        // It can't be slipped or removed with this many before it.
+  | stitch_across(marker: Count)  // The marker has this many stitches beyond it.
+  | hold_across(marker: Count)
+  | too_many_markers
 
 pub fn Needles.live(self) -> Count { @ahead + @behind }
+
+// The live stitches on each side of each marker, in the direction that the next row goes.
+pub fn Needles.sections(self) -> List<Count> {
+  ends = @markers.right + @markers.left.reversed().map(beyond => @live() - beyond) + [@live()]
+  List.filled_by(ends.size, at => ends[at] - if at == 0 { 0 } else { ends[at - 1] })
+}
 
 pub fn Needles.cast_on(edit self, count: Count) { @set(@ahead + count, @behind) }
 
@@ -58,6 +71,16 @@ pub fn Needles.work_row(edit self, row: Row, size: Size) {
 
   if row.kind is not :short and @ahead > 0 { fail Problem.left_over(@ahead) }
   if not has_stitches and @live() == 0 { fail Problem.no_stitches }
+  @end_row(row.kind)
+}
+
+fn Needles.end_row(edit self, kind: RowKind) {
+  if @live() == 0 { @markers = Markers {} }
+  if kind is not :short {
+    while not @markers.left.is_empty() { @markers.slip(@behind) }
+  }
+
+  if kind is :round { @markers.start_round(@behind) } else { @markers.turn() }
   @set(@behind, @ahead)  // The needles change hands.
 }
 
@@ -70,7 +93,7 @@ fn Needles.work_part(edit self, part: Part, size: Size) {
       times = run.times[size]
       if times == 0 { return }
       once = motif_loops(run.motif, size) else fail Problem.too_many_stitches
-      @set(@ahead - times * once.uses, @behind + times * once.makes)
+      @work_motif(run.motif, once, times, size)
     }
     :fill(motif, leave) => {
       once = motif_loops(motif, size) else fail Problem.too_many_stitches
@@ -78,20 +101,65 @@ fn Needles.work_part(edit self, part: Part, size: Size) {
       if once.uses == 0 { fail Problem.endless }
       if span < 0 { fail Problem.missing(-span) }
       if span % once.uses != 0 { fail Problem.uneven(span, once.uses) }
-      @set(leave[size], @behind + span / once.uses * once.makes)
+      @work_motif(motif, once, span / once.uses, size)
     }
-    :hold(name, count) => {
-      if @held.any(holder => holder.name == name) { fail Problem.holder_in_use(name) }
-      if @held.size == max_holders { fail Problem.too_many_holders }
-      @set(@ahead - count[size], @behind)
-      @held.push(Holder { name, count: count[size] })
-    }
+    :hold(name, count) => @hold(name, count[size])
     :resume(name) => {
       at = @held.find_where(holder => holder.name == name) else fail Problem.not_held(name)
       @set(@ahead + @held[at].count, @behind)
       _ = @held.remove(at)
     }
+    :marker(:place) => {
+      if @markers.count() == max_markers { fail Problem.too_many_markers }
+      @markers.right.push(@behind)
+    }
+    :marker(:slip) => {
+      @check_at_marker()
+      @markers.slip(@behind)
+    }
+    :marker(:remove) => {
+      @check_at_marker()
+      _ = @markers.left.pop()
+    }
   }
+}
+
+// Works a motif whose loops are `once`, and slips the markers that it passes.
+fn Needles.work_motif(edit self, motif: Motif, once: Loops, times: Count, size: Size) {
+  (ahead, behind) = (@ahead, @behind)
+  @set(ahead - times * once.uses, behind + times * once.makes)
+  if not @has_passed_marker() { return }
+
+  tally = Tally(motif, size)
+  while @has_passed_marker() {
+    beyond = @marker()
+    count = tally.made_before(motif, size, ahead - beyond) else fail Problem.stitch_across(beyond)
+    @markers.slip(behind + count)
+  }
+}
+
+fn Needles.has_passed_marker(self) -> Bool {
+  @markers.left.last() is some(beyond) and beyond > @ahead
+}
+
+fn Needles.hold(edit self, name: Text, count: Count) {
+  if @held.any(holder => holder.name == name) { fail Problem.holder_in_use(name) }
+  if @held.size == max_holders { fail Problem.too_many_holders }
+  ahead = @ahead
+  @set(ahead - count, @behind)
+  while @has_passed_marker() {
+    if @marker() != ahead { fail Problem.hold_across(@marker()) }
+    @markers.slip(@behind)
+  }
+
+  @held.push(Holder { name, count })
+}
+
+// How many stitches lie beyond the first marker on the left needle.
+fn Needles.marker(self) -> Count { @markers.left.last() else fail Problem.no_marker }
+
+fn Needles.check_at_marker(self) {
+  if @marker() != @ahead { fail Problem.short_of_marker(@ahead - @marker()) }
 }
 
 fn Needles.set(edit self, ahead: Int, behind: Size) {
@@ -113,6 +181,7 @@ fn fewest_needed(parts: [Part], size: Size) -> Int {
       :fill(_, leave) => needed = max(needed, leave[size])
       :hold(_, count) => needed += count[size]
       :resume(_) => needed = 0
+      :marker(_) => {}
     }
   }
 

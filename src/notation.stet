@@ -19,12 +19,16 @@ pub type Motif = stitch(Stitch) | group(List<Run>)
 // A motif that's worked a number of times, as in `k12` or `[k2, p2] 5 times`.
 pub data Run { motif: Motif, times: Numbers }
 
+// What's done with a marker, as in `slip marker`.
+pub type MarkerAction = place | slip | remove
+
 // One of a row's instructions.
 pub type Part =
   | run(Run)
   | fill(motif: Motif, leave: Numbers)  // `k to last 3`, or with nothing left, `k to end`
   | hold(holder: Text, count: Numbers)  // sets the next stitches aside
   | resume(holder: Text)                // puts them back on the left needle, to be worked next
+  | marker(MarkerAction)
 
 // A row and a round are full. A short row turns without having to reach the end.
 pub type RowKind = row | round | short
@@ -43,7 +47,7 @@ pub fn Step.each_motif(self, visit: fn(Motif)) {
   for part in row.parts {
     match part {
       :run(Run { motif, .. }) | :fill(motif, _) => motif.each_motif(visit)
-      :hold(_, _) | :resume(_) => {}
+      :hold(_, _) | :resume(_) | :marker(_) => {}
     }
   }
 }

@@ -39,7 +39,7 @@ pub spec fn is_alike_part(a: Part, b: Part, size: Int) -> Bool {
     :hold(holder, count) => b is :hold(other, other_count)
       and holder == other
       and number(count, size) == number(other_count, size)
-    :resume(_) => a == b
+    :resume(_) | :marker(_) => a == b
   }
 }
 

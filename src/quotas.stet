@@ -6,11 +6,12 @@ pub const max_steps = 5_000     // in a pattern
 pub const max_written = 30_000  // in a pattern
 pub const max_worked = 300_000  // in one size of a piece
 
-// Counts instructions as they're written: one for the step, and one for each stitch or pair of
-// brackets. A hold or a resume counts as ten, since it searches the holders.
+// Counts instructions as they're written: one for the step, and one for each stitch, pair of
+// brackets or action on a marker. A hold or a resume counts as ten, since it searches the holders.
 pub fn written(step: Step) -> Int {
   :row(row) = step else return 1
   var count = 1 + 10 * row.parts.count(part => part is :hold(_, _) | :resume(_))
+  count += row.parts.count(part => part is :marker(_))
   step.each_motif(_ => { count += 1 })
   count
 }

@@ -8,6 +8,10 @@ test "a step, a stitch or a pair of brackets is one instruction, and a hold or a
   expect written(step_of("row hold 4 as arm, resume arm")) == 21
 }
 
+test "placing, slipping or removing a marker is one instruction" {
+  expect written(step_of("row place marker, slip marker, remove marker")) == 4
+}
+
 test "a size may work exactly 300,000 instructions" {
   var vest = pattern_of(["cast on 3", "row k1, p1, k1", "note 1", "note 2"])
   times = each("74998/1/1", "1/74998/1", "1/1/74998")

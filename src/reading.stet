@@ -1,7 +1,7 @@
 // Reads a step as a designer writes it, such as `row k3, [yo, k2tog] 4/5/6 times, k to end`.
 import scan
 import ./dictionary { Dictionary, name_bytes }
-import ./notation { Count, Motif, Numbers, Part, Repeat, Row, RowKind, Run, Step }
+import ./notation { Count, MarkerAction, Motif, Numbers, Part, Repeat, Row, RowKind, Run, Step }
 import ./notes
 import ./protocol
 import ./reply { Refusal }
@@ -66,6 +66,7 @@ fn Reader.repeat(edit self) -> Repeat {
 }
 
 fn Reader.part(edit self) -> Part {
+  if @marker_action() is some(action) { return :marker(action) }
   if @eat("resume") { return :resume(@holder()) }
   if @eat("hold") {
     count = @numbers()
@@ -83,11 +84,24 @@ fn Reader.part(edit self) -> Part {
   :fill(motif, leave)
 }
 
+// It takes both words, since a stitch may be called `slip` or `place`.
+fn Reader.marker_action(edit self) -> MarkerAction? {
+  var rest = copy @input
+  action = try MarkerAction.from_name(rest.eat_word(name_bytes))
+  if not rest.eat_keyword("marker", name_bytes) { return none }
+  @input = rest
+  action
+}
+
 fn Reader.holder(edit self) -> Text { protocol.name(@input.eat_word(name_bytes), "holder's name") }
 
 fn Reader.motif_and_times(edit self) -> (Motif, Numbers?) {
   if @input.eat_token("[") { return (@group("]"), @times()) }
   if @input.eat_token("(") { return (@group(")"), @times()) }
+
+  if @marker_action() is some(action) {
+    fail Refusal("{action.name} marker can't go inside brackets.")
+  }
 
   word: Text = @input.eat_word(name_bytes)
   if word.is_empty() { fail @expected("a stitch") }

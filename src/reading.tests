@@ -15,6 +15,7 @@ test "a step is written as it was read" {
     "row k1, [p2, [yo, k2tog] 2/3/4 times] twice, m1, ssk 0/1/1 times, k to last 1/2/3 sts",
     "round hold 4/5/6 as left-arm, resume right, [k2, p2] to end",
     "short k5/6/7",
+    "round place marker, k2, slip marker, remove marker",
     "repeat steps 2-3 0/1/12 times",
     "repeat step 4 once",
     "note Change to Größe 4 needles.",
@@ -42,14 +43,24 @@ test "a mistake is refused, with what was wrong" {
   expect echo("row [k2, p2) twice") == `Expected a comma or ] at ") twice".`
   expect echo("row [k to end]") == `Expected a comma or ] at "to end]".`
   expect echo("row [hold 2 as arm]") == "hold can't go inside brackets."
+  expect echo("row [k2, Slip Marker] twice") == "slip marker can't go inside brackets."
+  expect echo("row place marker twice") == `Expected a comma at "twice".`
   expect echo("row {"[".repeat(16)}k{"]".repeat(16)}").starts_with("row [")
   expect echo("row {"[".repeat(each(17, 5_000))}") == "Brackets can be at most 16 deep."
   expect echo("repeat steps {each("0-1", "3-2")} once")
     == "Steps count from 1, and the lower comes first."
 }
 
+test "a stitch may be named by one of the words for markers" {
+  name = each("place", "slip", "remove", "marker", "pm")
+  var known = dictionary.standard()
+  known.define(dictionary.Definition(name, 1, 1, ""))
+  line = "row {name}, [{name} twice, {name}] to end, slip marker, {name} 3 times"
+  expect writing.step_text(read_step(line, known, 3)) == line
+}
+
 const fragments: List<Text> = [
-  "k", "k2", "m1", ", p", "[yo", "]", " to end", " to last 2", " 0/1/2", " times",
+  "k", "k2", "m1", ", p", "[yo", "]", " to end", " to last 2", " 0/1/2", " times", ", slip marker",
 ]
 
 type Choices = List<u8> where it.size <= 500

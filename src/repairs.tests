@@ -126,7 +126,7 @@ fn counts_of(step: Step) -> List<Numbers> {
       :run(run) => counts_in(:group([run]))
       :fill(motif, leave) => counts_in(motif) + [leave]
       :hold(_, count) => [count]
-      :resume(_) => []
+      :resume(_) | :marker(_) => []
     })
   }
 }

@@ -1,12 +1,13 @@
 // Tells the designer where a piece stands.
 import ./knitting { Mismatch }
+import ./markers { max_markers }
 import ./needles { max_holders, Needles }
-import ./notation { max_count, Numbers }
+import ./notation { Count, max_count, Numbers }
 import ./pattern { Pattern }
 import ./piece { Piece }
 import ./repairs
 import ./reply { Reply }
-import ./writing { numbers_text, step_text, stitches_text }
+import ./writing { numbers_text, sections_text, step_text, stitches_text }
 
 pub fn overview(pattern: Pattern) -> Reply {
   var details = List<Text>()
@@ -32,8 +33,7 @@ fn heading(piece: Piece) -> Text {
 
 pub fn status(piece: Piece, sizes: [Text]) -> Reply {
   mismatches = piece.mismatches()
-  first = mismatches.first()
-    else return Reply { message: "{heading(piece)}: {counts_text(piece.needles())}." }
+  first = mismatches.first() else return counts(piece, sizes)
 
   var details: List<Text> = ["{first.at + 1}. {step_text(piece.steps()[first.at])}"]
   for mismatch in mismatches {
@@ -51,6 +51,18 @@ pub fn status(piece: Piece, sizes: [Text]) -> Reply {
     message: "Step {first.at + 1} of {piece.name} doesn't fit. Use {choices} or cancel.",
     details,
   }
+}
+
+fn counts(piece: Piece, sizes: [Text]) -> Reply {
+  needles = piece.needles()
+  var details = List<Text>()
+  for size, work in needles {
+    if work.markers.count() > 0 {
+      details.push("{sizes[size]}: {sections_text(work.sections())}")
+    }
+  }
+
+  Reply { message: "{heading(piece)}: {counts_text(needles)}.", details }
 }
 
 pub fn listing(piece: Piece) -> List<Text> {
@@ -96,8 +108,18 @@ fn mismatch_text(mismatch: Mismatch) -> Text {
     :not_held(name) => "resumes {name}, but nothing is set aside by that name"
     :too_many_stitches => "has more than {max_count} stitches"
     :too_many_holders => "needs more than {max_holders} holders"
+    :no_marker => "needs a marker, and has none on the left needle"
+    :short_of_marker(count) =>
+      "still has {stitches_text([count])} before the marker, so it can't be slipped or removed"
+    :stitch_across(beyond) => "has a stitch that {across_text(beyond)}"
+    :hold_across(beyond) => "has a hold that {across_text(beyond)}"
+    :too_many_markers => "would have more than {max_markers} markers at once"
   }
 
   pass = mismatch.pass else return problem
   "on repeat {pass.number}, step {pass.at + 1} {problem}"
+}
+
+fn across_text(beyond: Count) -> Text {
+  "would take loops from both sides of the marker that's {stitches_text([beyond])} from the end"
 }

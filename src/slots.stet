@@ -35,7 +35,7 @@ fn add_part_slots(edit slots: List<Slot>, part: Part, route: Route) {
       if leave.any(count => count > 0) { slots.push(Slot { route, is_shaping }) }
     }
     :hold(_, _) => slots.push(Slot { route, is_shaping: true })
-    :resume(_) => {}
+    :resume(_) | :marker(_) => {}
   }
 }
 
@@ -80,7 +80,7 @@ fn exchange_in_part(edit part: Part, route: [Size], edit numbers: Numbers) {
     :fill(_, leave) if route.is_empty() => swap(edit leave, edit numbers)
     :fill(motif, _) => exchange_in_motif(edit motif, route, edit numbers)
     :hold(_, count) => swap(edit count, edit numbers)
-    :resume(_) => panic("a route leads to a slot")
+    :resume(_) | :marker(_) => panic("a route leads to a slot")
   }
 }
 
@@ -116,7 +116,7 @@ spec fn part_numbers(part: Part, route: [Size]) -> Numbers {
     :run(run) => if route.is_empty() { run.times } else { motif_numbers(run.motif, route) }
     :fill(motif, leave) => if route.is_empty() { leave } else { motif_numbers(motif, route) }
     :hold(_, count) => count
-    :resume(_) => []
+    :resume(_) | :marker(_) => []
   }
 }
 
@@ -146,7 +146,7 @@ spec fn part_with(part: Part, route: [Size], numbers: Numbers) -> Part {
     :fill(motif, _) if route.is_empty() => :fill(motif, numbers)
     :fill(motif, leave) => :fill(motif_with(motif, route, numbers), leave)
     :hold(holder, _) => :hold(holder, numbers)
-    :resume(_) => part
+    :resume(_) | :marker(_) => part
   }
 }
 

@@ -1,5 +1,5 @@
 // Writes steps in the notation that a designer enters them in.
-import ./notation { Motif, Numbers, Part, Run, Step }
+import ./notation { Count, Motif, Numbers, Part, Run, Step }
 
 // Knitters write these with the count attached, as in `k12`.
 const counted_stitches: List<Text> = ["k", "p", "sl", "co", "pu", "bo"]
@@ -21,6 +21,7 @@ pub fn part_text(part: Part) -> Text {
     :fill(motif, leave) => "{motif_text(motif)} to last {stitches_text(leave)}"
     :hold(holder, count) => "hold {numbers_text(count)} as {holder}"
     :resume(holder) => "resume {holder}"
+    :marker(action) => "{action.name} marker"
   }
 }
 
@@ -55,6 +56,8 @@ pub fn numbers_text(numbers: Numbers) -> Text {
   if is_always(numbers, numbers[0]) { return "{numbers[0]}" }
   numbers.map(number => "{number}").join("/")
 }
+
+pub fn sections_text(sections: [Count]) -> Text { sections.map(count => "{count}").join(" | ") }
 
 pub fn range_text(noun: Str, first: Int, last: Int) -> Text {
   if first == last { "{noun} {first}" } else { "{noun}s {first}-{last}" }
