@@ -99,12 +99,22 @@ pub spec fn after_turning(end: Needles, kind: RowKind) -> Markers? {
 pub spec fn stitches_of(start: Needles, part: Part, size: Int) -> [Stitch] {
   match part {
     :run(run) => repeated(written_out(run.motif, size), number(run.times, size))
-    :fill(motif, leave) => {
+    :fill(motif, _) | :fill_to_marker(motif, _) => {
       once = written_out(motif, size)
+      stop = stop_of(start, part, size) else return []
       if used(once) == 0 { return [] }
-      repeated(once, (start.ahead - number(leave, size)) / used(once))
+      repeated(once, (start.ahead - stop) / used(once))
     }
-    :hold(_, _) | :resume(_) | :marker(_) => []
+    :hold(_, _) | :hold_to_marker(_) | :resume(_) | :marker(_) => []
+  }
+}
+
+// How many stitches an open repeat has to leave on the left needle.
+pub spec fn stop_of(start: Needles, part: Part, size: Int) -> Int? {
+  match part {
+    :fill(_, leave) => number(leave, size)
+    :fill_to_marker(_, leave) => number(leave, size) + try start.markers.left.last()
+    else => none
   }
 }
 
@@ -115,13 +125,14 @@ pub spec fn after_part(start: Needles, part: Part, size: Int) -> Needles? {
   markers = try after_passing(start.markers, start.ahead, start.behind, stitches)
   match part {
     :run(_) => needles_with(ahead, behind, start.held, markers)
-    :fill(motif, leave) => {
+    :fill(motif, _) | :fill_to_marker(motif, _) => {
       once = written_out(motif, size)
       if not (1 <= used(once) <= max_count and made(once) <= max_count) { return none }
-      if ahead != number(leave, size) { return none }
+      if stop_of(start, part, size) != ahead { return none }
       needles_with(ahead, behind, start.held, markers)
     }
     :hold(name, counts) => after_hold(start, name, number(counts, size))
+    :hold_to_marker(name) => after_hold(start, name, start.ahead - try start.markers.left.last())
     :resume(name) => {
       at = try start.held.find_where(holder => holder.name == name)
       needles_with(ahead + start.held[at].count, behind, start.held.without(at), markers)

@@ -78,8 +78,9 @@ fn capitalized(label: Str) -> Text { label[..1].upper_ascii() + label[1..] }
 
 fn row_text(row: Row) -> Text {
   var phrases = row.parts.map(part => match part {
-    :run(_) | :fill(_, _) | :marker(_) => writing.part_text(part)
+    :run(_) | :fill(_, _) | :fill_to_marker(_, _) | :marker(_) => writing.part_text(part)
     :hold(holder, count) => "put the next {stitches_text(count)} on holder {holder}"
+    :hold_to_marker(holder) => "put the sts up to the marker on holder {holder}"
     :resume(holder) => "return the sts on holder {holder} to the left needle"
   })
 
@@ -99,8 +100,9 @@ fn part_in_size(part: Part, size: Size) -> List<Part> {
   match part {
     :run(run) => run_in_size(run, size).map(sized => Part.run(sized))
     :fill(motif, leave) => [:fill(motif_in_size(motif, size), [leave[size]])]
+    :fill_to_marker(motif, leave) => [:fill_to_marker(motif_in_size(motif, size), [leave[size]])]
     :hold(holder, count) => [:hold(holder, [count[size]])]
-    :resume(_) | :marker(_) => [part]
+    :hold_to_marker(_) | :resume(_) | :marker(_) => [part]
   }
 }
 

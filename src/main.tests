@@ -258,6 +258,47 @@ test "the example sweater is accepted, and printed in nine sizes" {
   })
 }
 
+test "a raglan's round is written once, and its sections survive a restart and follow an edit" {
+  with_server(() => {
+    key = send("ann", "new S/M/L Raglan").last_bytes(32)
+    markers = "k20/22/24, place marker, k10, place marker, k20/22/24, place marker, k10"
+    section = "kfb, k to 1 before marker, kfb, slip marker"
+    yoke = send(
+      "ann",
+      """
+        piece Yoke
+        cast on 60/64/68
+        round {markers}, place marker
+        round {section}, {section}, {section}, {section}
+        round k to end
+        repeat steps 3-4 9/11/13 times
+        """,
+    )
+    status = """
+        S: 40 | 30 | 40 | 30 | 0
+        M: 46 | 34 | 46 | 34 | 0
+        L: 52 | 38 | 52 | 38 | 0
+      OK Yoke, 5 steps: 140/160/180 sts live.
+      """
+    expect yoke.ends_with(status) and send("ann", "status") == status
+    power_loss()
+    start([])
+    _ = send("again", "open {key}")
+    expect send("again", "status") == status
+
+    halves = ["left", "right"].map(
+      sleeve => "k to marker, remove marker, hold to marker as {sleeve}, remove marker, co4"
+    )
+    expect send("again", "round {halves.join(", ")}")
+      == "OK Yoke, 6 steps: 88/100/112 sts live; set aside: left 30/34/38, right 30/34/38."
+    expect send("again", "change 5 repeat steps 3-4 9/11/14 times")
+      == "OK Yoke, 6 steps: 88/100/116 sts live; set aside: left 30/34/40, right 30/34/40."
+    repair = send("again", "change 2 round {markers}")
+    expect repair.contains("\nREPAIR Step 3 ")
+    expect repair.count(": needs a marker, and has none on the left needle.") == 3
+  })
+}
+
 // ## Strict files
 
 const strict_reply = "OK From here on, a refused line closes the connection."

@@ -65,6 +65,17 @@ test "a mistake at a marker enters repair mode, and says what's wrong" {
       "still has 1 st before the marker, so it can't be slipped or removed.",
     ),
     ("round k5, slip marker, k to end", "needs a marker, and has none on the left needle."),
+    ("round k5, k to marker, k to end", "needs a marker, and has none on the left needle."),
+    ("round k5, hold to marker as a", "needs a marker, and has none on the left needle."),
+    ("round k to 5 before marker, k to end", "has 4 sts before the marker, and needs 1 more."),
+    (
+      "round [k2, p1] to marker, k to end",
+      "has 4 to fill before the marker with a repeat of 3, where 3 or 6 would fit.",
+    ),
+    (
+      "round yo to marker, k to end",
+      "has a repeat that uses no stitches, and so never ends at the marker.",
+    ),
     ("round k2, hold 3 as a, k to end", "has a hold that {across}"),
     ("round [k1, [k2tog] twice] twice", "has a stitch that {across}"),
     ("round {"place marker, ".repeat(20)}k to end", "would have more than 20 markers at once."),
@@ -90,4 +101,44 @@ test "a decrease across a marker is wrong in just that size, and can be moved of
   expect size_lines(reply) == wrong
   expect reply.contains("pick 1: change 3 round k4/3/4, k2tog, k to end\n")
   expect sections_after(edit vest, "pick 1") == ["S: 4 | 7", "M: 4 | 7", "L: 5 | 6"]
+}
+
+test "a stitch goes on the side of the marker where it's worked" {
+  var vest = pattern_of(["cast on 10"])
+  lines: List<(Str, Str)> = [
+    ("round k4, place marker, k to end", "4 | 6"),
+    ("round k4, yo, k to end", "5 | 6"),
+    ("round k to marker, slip marker, yo, k to end", "5 | 7"),
+    ("short k to marker, slip marker, k2", "7 | 5"),
+    ("row p to end", "5 | 7"),
+    ("cast on 3", "8 | 7"),
+    ("round k to marker, hold 2 as a, k to end", "8 | 5"),
+    ("round k to marker, resume a, k to end", "10 | 5"),
+  ]
+
+  for (line, sections) in lines {
+    expect sections_after(edit vest, line) == in_all_sizes(sections)
+    expect say(edit vest, "status").contains("with 7 available") == line.starts_with("short")
+  }
+
+  for line in ["round bo to end", "cast on 6"] { expect sections_after(edit vest, line) == [] }
+}
+
+test "a repeat or a hold to the marker may take nothing, and leaves the marker" {
+  var vest = pattern_of(divided)
+  line = "round k4, k to marker, hold to marker as a, hold 0 as b, yo, slip marker, k to end"
+  expect sections_after(edit vest, line) == in_all_sizes("5 | 6")
+}
+
+test "a repeat that decreases too far is wrong in just that size, and can be shortened" {
+  var vest = pattern_of([
+    "cast on 16",
+    "round k4, place marker, k8, place marker, k to end",
+    "round k to marker, slip marker, ssk, k to 2 before marker, k2tog, k to end",
+  ])
+  reply = say(edit vest, "repeat step 3 1/2/3 times")
+  expect size_lines(reply)
+    == ["L: on repeat 3, step 3 has 0 sts before the marker, and needs 2 more."]
+  expect reply.contains("pick 1: change 4 repeat step 3 1/2/2 times\n")
+  expect sections_after(edit vest, "pick 1") == ["S: 4 | 4 | 4", "M: 4 | 2 | 4", "L: 4 | 2 | 4"]
 }

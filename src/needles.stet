@@ -30,6 +30,9 @@ pub type Problem =
   | stitch_across(marker: Count)  // The marker has this many stitches beyond it.
   | hold_across(marker: Count)
   | too_many_markers
+  | endless_to_marker
+  | marker_too_near(has: Count, leave: Count)  // A repeat can't stop that far before the marker.
+  | uneven_to_marker(span: Int, unit: Int)
 
 pub fn Needles.live(self) -> Count { @ahead + @behind }
 
@@ -103,7 +106,17 @@ fn Needles.work_part(edit self, part: Part, size: Size) {
       if span % once.uses != 0 { fail Problem.uneven(span, once.uses) }
       @work_motif(motif, once, span / once.uses, size)
     }
+    :fill_to_marker(motif, leave) => {
+      before = @before_marker()
+      once = motif_loops(motif, size) else fail Problem.too_many_stitches
+      span = before - leave[size]
+      if once.uses == 0 { fail Problem.endless_to_marker }
+      if span < 0 { fail Problem.marker_too_near(before, leave[size]) }
+      if span % once.uses != 0 { fail Problem.uneven_to_marker(span, once.uses) }
+      @work_motif(motif, once, span / once.uses, size)
+    }
     :hold(name, count) => @hold(name, count[size])
+    :hold_to_marker(name) => @hold(name, @before_marker())
     :resume(name) => {
       at = @held.find_where(holder => holder.name == name) else fail Problem.not_held(name)
       @set(@ahead + @held[at].count, @behind)
@@ -158,8 +171,10 @@ fn Needles.hold(edit self, name: Text, count: Count) {
 // How many stitches lie beyond the first marker on the left needle.
 fn Needles.marker(self) -> Count { @markers.left.last() else fail Problem.no_marker }
 
+fn Needles.before_marker(self) -> Count { @ahead - @marker() }
+
 fn Needles.check_at_marker(self) {
-  if @marker() != @ahead { fail Problem.short_of_marker(@ahead - @marker()) }
+  if @before_marker() > 0 { fail Problem.short_of_marker(@before_marker()) }
 }
 
 fn Needles.set(edit self, ahead: Int, behind: Size) {
@@ -178,10 +193,10 @@ fn fewest_needed(parts: [Part], size: Size) -> Int {
         once = motif_loops(run.motif, size) else fail Problem.too_many_stitches
         needed += run.times[size] * once.uses
       }
-      :fill(_, leave) => needed = max(needed, leave[size])
+      :fill(_, leave) | :fill_to_marker(_, leave) => needed = max(needed, leave[size])
       :hold(_, count) => needed += count[size]
       :resume(_) => needed = 0
-      :marker(_) => {}
+      :marker(_) | :hold_to_marker(_) => {}
     }
   }
 

@@ -29,6 +29,8 @@ pub type Part =
   | hold(holder: Text, count: Numbers)  // sets the next stitches aside
   | resume(holder: Text)                // puts them back on the left needle, to be worked next
   | marker(MarkerAction)
+  | fill_to_marker(motif: Motif, leave: Numbers)  // `k to 3 before marker`, or `k to marker`
+  | hold_to_marker(holder: Text)
 
 // A row and a round are full. A short row turns without having to reach the end.
 pub type RowKind = row | round | short
@@ -46,8 +48,9 @@ pub fn Step.each_motif(self, visit: fn(Motif)) {
   :row(row) = self else return
   for part in row.parts {
     match part {
-      :run(Run { motif, .. }) | :fill(motif, _) => motif.each_motif(visit)
-      :hold(_, _) | :resume(_) | :marker(_) => {}
+      :run(Run { motif, .. }) | :fill(motif, _) | :fill_to_marker(motif, _) =>
+        motif.each_motif(visit)
+      :hold(_, _) | :hold_to_marker(_) | :resume(_) | :marker(_) => {}
     }
   }
 }

@@ -36,10 +36,13 @@ pub spec fn is_alike_part(a: Part, b: Part, size: Int) -> Bool {
     :fill(motif, leave) => b is :fill(other, other_leave)
       and written_out(motif, size) == written_out(other, size)
       and number(leave, size) == number(other_leave, size)
+    :fill_to_marker(motif, leave) => b is :fill_to_marker(other, other_leave)
+      and written_out(motif, size) == written_out(other, size)
+      and number(leave, size) == number(other_leave, size)
     :hold(holder, count) => b is :hold(other, other_count)
       and holder == other
       and number(count, size) == number(other_count, size)
-    :resume(_) | :marker(_) => a == b
+    :hold_to_marker(_) | :resume(_) | :marker(_) => a == b
   }
 }
 

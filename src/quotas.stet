@@ -10,7 +10,8 @@ pub const max_worked = 300_000  // in one size of a piece
 // brackets or action on a marker. A hold or a resume counts as ten, since it searches the holders.
 pub fn written(step: Step) -> Int {
   :row(row) = step else return 1
-  var count = 1 + 10 * row.parts.count(part => part is :hold(_, _) | :resume(_))
+  var count =
+    1 + 10 * row.parts.count(part => part is :hold(_, _) | :hold_to_marker(_) | :resume(_))
   count += row.parts.count(part => part is :marker(_))
   step.each_motif(_ => { count += 1 })
   count

@@ -12,6 +12,11 @@ test "placing, slipping or removing a marker is one instruction" {
   expect written(step_of("row place marker, slip marker, remove marker")) == 4
 }
 
+test "a repeat or a hold to the marker counts as any other does" {
+  expect written(step_of("row [k2, p2] to 1 before marker, k to marker")) == 5
+  expect written(step_of("row hold to marker as arm")) == 11
+}
+
 test "a size may work exactly 300,000 instructions" {
   var vest = pattern_of(["cast on 3", "row k1, p1, k1", "note 1", "note 2"])
   times = each("74998/1/1", "1/74998/1", "1/1/74998")

@@ -68,20 +68,38 @@ fn Reader.repeat(edit self) -> Repeat {
 fn Reader.part(edit self) -> Part {
   if @marker_action() is some(action) { return :marker(action) }
   if @eat("resume") { return :resume(@holder()) }
-  if @eat("hold") {
-    count = @numbers()
-    @expect_word("as")
-    return :hold(@holder(), count)
-  }
+  if @eat("hold") { return @hold() }
 
   (motif, times) = @motif_and_times()
   if times is some(given) { return :run(Run { motif, times: given }) }
   if not @eat("to") { return :run(Run { motif, times: @in_every_size(1) }) }
   if @eat("end") { return :fill(motif, @in_every_size(0)) }
-  if not @eat("last") { fail @expected("end or last") }
-  leave = @numbers()
+  if @eat("last") { return :fill(motif, @stitch_count()) }
+  if @eat("marker") { return :fill_to_marker(motif, @in_every_size(0)) }
+  if not @is_at_number() { fail @expected("end, last, marker or a number") }
+  leave = @stitch_count()
+  @expect_word("before")
+  @expect_word("marker")
+  :fill_to_marker(motif, leave)
+}
+
+// `8/10/12 as thumb`, or `to marker as sleeve`.
+fn Reader.hold(edit self) -> Part {
+  if @eat("to") {
+    @expect_word("marker")
+    @expect_word("as")
+    return :hold_to_marker(@holder())
+  }
+
+  count = @numbers()
+  @expect_word("as")
+  :hold(@holder(), count)
+}
+
+fn Reader.stitch_count(edit self) -> Numbers {
+  count = @numbers()
   _ = @eat("sts") or @eat("st")
-  :fill(motif, leave)
+  count
 }
 
 // It takes both words, since a stitch may be called `slip` or `place`.
@@ -129,10 +147,14 @@ fn Reader.group(edit self, closing: Str) -> Motif {
 fn Reader.times(edit self) -> Numbers? {
   if @eat("once") { return @in_every_size(1) }
   if @eat("twice") { return @in_every_size(2) }
-  if not digits.has(try @input.skip_to_token()) { return none }
+  if not @is_at_number() { return none }
   numbers = @numbers()
   _ = @eat("times")
   numbers
+}
+
+fn Reader.is_at_number(edit self) -> Bool {
+  @input.skip_to_token() is some(next) and digits.has(next)
 }
 
 fn Reader.numbers(edit self) -> Numbers { @numbers_from(@number()) }

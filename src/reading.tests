@@ -15,6 +15,7 @@ test "a step is written as it was read" {
     "row k1, [p2, [yo, k2tog] 2/3/4 times] twice, m1, ssk 0/1/1 times, k to last 1/2/3 sts",
     "round hold 4/5/6 as left-arm, resume right, [k2, p2] to end",
     "short k5/6/7",
+    "round k to marker, [k2, p2] to 0/1/2 sts before marker, hold to marker as sleeve",
     "round place marker, k2, slip marker, remove marker",
     "repeat steps 2-3 0/1/12 times",
     "repeat step 4 once",
@@ -44,6 +45,10 @@ test "a mistake is refused, with what was wrong" {
   expect echo("row [k to end]") == `Expected a comma or ] at "to end]".`
   expect echo("row [hold 2 as arm]") == "hold can't go inside brackets."
   expect echo("row [k2, Slip Marker] twice") == "slip marker can't go inside brackets."
+  expect echo("row [k to marker]") == `Expected a comma or ] at "to marker]".`
+  expect echo("row [hold to marker as arm]") == "hold can't go inside brackets."
+  expect echo("row k to 2 marker") == `Expected "before" at "marker".`
+  expect echo("row k to the end") == `Expected end, last, marker or a number at "the end".`
   expect echo("row place marker twice") == `Expected a comma at "twice".`
   expect echo("row {"[".repeat(16)}k{"]".repeat(16)}").starts_with("row [")
   expect echo("row {"[".repeat(each(17, 5_000))}") == "Brackets can be at most 16 deep."
@@ -55,12 +60,25 @@ test "a stitch may be named by one of the words for markers" {
   name = each("place", "slip", "remove", "marker", "pm")
   var known = dictionary.standard()
   known.define(dictionary.Definition(name, 1, 1, ""))
-  line = "row {name}, [{name} twice, {name}] to end, slip marker, {name} 3 times"
+  line = "row {name}, [{name} twice, {name}] to end, {name} to marker, slip marker, {name} 3 times"
   expect writing.step_text(read_step(line, known, 3)) == line
 }
 
 const fragments: List<Text> = [
-  "k", "k2", "m1", ", p", "[yo", "]", " to end", " to last 2", " 0/1/2", " times", ", slip marker",
+  "k",
+  "k2",
+  "m1",
+  ", p",
+  "[yo",
+  "]",
+  " to end",
+  " to last 2",
+  " 0/1/2",
+  " times",
+  ", slip marker",
+  " to marker",
+  " to 1/0/2 before marker",
+  ", hold to marker as a",
 ]
 
 type Choices = List<u8> where it.size <= 500

@@ -39,6 +39,15 @@ test "the shaping that led up to a row can be lengthened" {
   expect suggested(lines) == ["5. row k12/13/14", "4. repeat step 3 1/2/5 times"]
 }
 
+test "the count before a marker can be repaired" {
+  lines: List<Str> = [
+    "cast on 12",
+    "round k8, place marker, k to end",
+    "round k to 2/3/2 before marker, k2tog, slip marker, k to end",
+  ]
+  expect suggested(lines) == ["3. round k to 2 sts before marker, k2tog, slip marker, k to end"]
+}
+
 expect suggested(["cast on 10", "row k60"]) == ["2. row k10", "1. cast on 60"]
 expect suggested(["cast on 10", "row k61"]) == []
 expect suggested(["cast on 10", "row resume arm"]) == []
@@ -99,6 +108,9 @@ table Shape   | template: Str {
   hold        | "row hold # as arm, k to last #"
   resume      | "row resume arm, k#"
   repeat      | "repeat steps @ # times"
+  place       | "round k#, place marker, k to last #"
+  to_marker   | "round [k#, kfb # times] to # before marker, ssk # times, slip marker, k to last #"
+  hold_marker | "round k#, hold to marker as arm, remove marker, k to last #"
 }
 
 type Digit = Int where 0 <= it <= 4
@@ -124,9 +136,9 @@ fn counts_of(step: Step) -> List<Numbers> {
     :note(_) => []
     :row(row) => row.parts.flat_map(part => match part {
       :run(run) => counts_in(:group([run]))
-      :fill(motif, leave) => counts_in(motif) + [leave]
+      :fill(motif, leave) | :fill_to_marker(motif, leave) => counts_in(motif) + [leave]
       :hold(_, count) => [count]
-      :resume(_) | :marker(_) => []
+      :hold_to_marker(_) | :resume(_) | :marker(_) => []
     })
   }
 }

@@ -97,11 +97,8 @@ fn mismatch_text(mismatch: Mismatch) -> Text {
   problem: Text = match mismatch.problem {
     :missing(count) => "{start}, and needs {count} more"
     :left_over(count) => "{start}, and leaves {count} unworked"
-    :uneven(span, unit) => {
-      fewer = span - span % unit
-      would_fit = if fewer == 0 { "{unit}" } else { "{fewer} or {fewer + unit}" }
-      "{start}, and a repeat of {unit} has {span} to fill, where {would_fit} would fit"
-    }
+    :uneven(span, unit) =>
+      "{start}, and a repeat of {unit} has {span} to fill, {nearest_text(span, unit)}"
     :endless => "has a repeat that uses no stitches, and so never ends"
     :no_stitches => "has no stitches to work"
     :holder_in_use(name) => "needs the holder {name}, which is already in use"
@@ -114,10 +111,20 @@ fn mismatch_text(mismatch: Mismatch) -> Text {
     :stitch_across(beyond) => "has a stitch that {across_text(beyond)}"
     :hold_across(beyond) => "has a hold that {across_text(beyond)}"
     :too_many_markers => "would have more than {max_markers} markers at once"
+    :endless_to_marker => "has a repeat that uses no stitches, and so never ends at the marker"
+    :marker_too_near(has, leave) =>
+      "has {stitches_text([has])} before the marker, and needs {leave - has} more"
+    :uneven_to_marker(span, unit) =>
+      "has {span} to fill before the marker with a repeat of {unit}, {nearest_text(span, unit)}"
   }
 
   pass = mismatch.pass else return problem
   "on repeat {pass.number}, step {pass.at + 1} {problem}"
+}
+
+fn nearest_text(span: Int, unit: Int) -> Text {
+  fewer = span - span % unit
+  if fewer == 0 { "where {unit} would fit" } else { "where {fewer} or {fewer + unit} would fit" }
 }
 
 fn across_text(beyond: Count) -> Text {

@@ -30,12 +30,12 @@ fn add_part_slots(edit slots: List<Slot>, part: Part, route: Route) {
       is_shaping = add_motif_slots(edit slots, run.motif, route)
       slots.push(Slot { route, is_shaping })
     }
-    :fill(motif, leave) => {
+    :fill(motif, leave) | :fill_to_marker(motif, leave) => {
       is_shaping = add_motif_slots(edit slots, motif, route)
       if leave.any(count => count > 0) { slots.push(Slot { route, is_shaping }) }
     }
     :hold(_, _) => slots.push(Slot { route, is_shaping: true })
-    :resume(_) | :marker(_) => {}
+    :hold_to_marker(_) | :resume(_) | :marker(_) => {}
   }
 }
 
@@ -77,10 +77,12 @@ fn exchange_in_part(edit part: Part, route: [Size], edit numbers: Numbers) {
   match edit part {
     :run(run) if route.is_empty() => swap(edit run.times, edit numbers)
     :run(run) => exchange_in_motif(edit run.motif, route, edit numbers)
-    :fill(_, leave) if route.is_empty() => swap(edit leave, edit numbers)
-    :fill(motif, _) => exchange_in_motif(edit motif, route, edit numbers)
+    :fill(_, leave) | :fill_to_marker(_, leave) if route.is_empty() =>
+      swap(edit leave, edit numbers)
+    :fill(motif, _) | :fill_to_marker(motif, _) =>
+      exchange_in_motif(edit motif, route, edit numbers)
     :hold(_, count) => swap(edit count, edit numbers)
-    :resume(_) | :marker(_) => panic("a route leads to a slot")
+    :hold_to_marker(_) | :resume(_) | :marker(_) => panic("a route leads to a slot")
   }
 }
 
@@ -114,9 +116,13 @@ pub spec fn step_numbers(step: Step, route: [Size]) -> Numbers {
 spec fn part_numbers(part: Part, route: [Size]) -> Numbers {
   match part {
     :run(run) => if route.is_empty() { run.times } else { motif_numbers(run.motif, route) }
-    :fill(motif, leave) => if route.is_empty() { leave } else { motif_numbers(motif, route) }
+    :fill(motif, leave) | :fill_to_marker(motif, leave) => if route.is_empty() {
+      leave
+    } else {
+      motif_numbers(motif, route)
+    }
     :hold(_, count) => count
-    :resume(_) | :marker(_) => []
+    :hold_to_marker(_) | :resume(_) | :marker(_) => []
   }
 }
 
@@ -145,8 +151,10 @@ spec fn part_with(part: Part, route: [Size], numbers: Numbers) -> Part {
     :run(run) => :run(Run { ..run, motif: motif_with(run.motif, route, numbers) })
     :fill(motif, _) if route.is_empty() => :fill(motif, numbers)
     :fill(motif, leave) => :fill(motif_with(motif, route, numbers), leave)
+    :fill_to_marker(motif, _) if route.is_empty() => :fill_to_marker(motif, numbers)
+    :fill_to_marker(motif, leave) => :fill_to_marker(motif_with(motif, route, numbers), leave)
     :hold(holder, _) => :hold(holder, numbers)
-    :resume(_) | :marker(_) => part
+    :hold_to_marker(_) | :resume(_) | :marker(_) => part
   }
 }
 
@@ -173,7 +181,9 @@ pub proof fn only_own_number_matters(step: Step, route: [Size], a: Numbers, b: N
 
   if step is :row(row) and route.first() is some(at) and at < row.parts.size {
     if row.parts[at] is :run(run) { motifs_are_alike(run.motif, route[1..], a, b, size) }
-    if row.parts[at] is :fill(motif, _) { motifs_are_alike(motif, route[1..], a, b, size) }
+    if row.parts[at] is :fill(motif, _) | :fill_to_marker(motif, _) {
+      motifs_are_alike(motif, route[1..], a, b, size)
+    }
   }
 }
 
@@ -207,7 +217,9 @@ pub proof fn own_numbers_change_nothing(step: Step, route: [Size], own: Numbers)
     if row.parts[at] is :run(run) { motif_is_unchanged(run.motif, route[1..], own) }
 
     // An open repeat has a motif too.
-    if row.parts[at] is :fill(motif, _) { motif_is_unchanged(motif, route[1..], own) }
+    if row.parts[at] is :fill(motif, _) | :fill_to_marker(motif, _) {
+      motif_is_unchanged(motif, route[1..], own)
+    }
   }
 }
 

@@ -19,7 +19,10 @@ pub fn part_text(part: Part) -> Text {
     :run(run) => run_text(run)
     :fill(motif, leave) if is_always(leave, 0) => "{motif_text(motif)} to end"
     :fill(motif, leave) => "{motif_text(motif)} to last {stitches_text(leave)}"
+    :fill_to_marker(motif, leave) if is_always(leave, 0) => "{motif_text(motif)} to marker"
+    :fill_to_marker(motif, leave) => "{motif_text(motif)} to {stitches_text(leave)} before marker"
     :hold(holder, count) => "hold {numbers_text(count)} as {holder}"
+    :hold_to_marker(holder) => "hold to marker as {holder}"
     :resume(holder) => "resume {holder}"
     :marker(action) => "{action.name} marker"
   }
