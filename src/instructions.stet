@@ -1,12 +1,18 @@
 // Prints finished pieces for a knitter, with the numbers of her size alone.
 import ./by_hand { all_written_out, number, repeated, written_out }
 import ./knitting
+import ./markers { max_markers }
 import ./needles { Needles }
-import ./notation { Motif, Part, Row, Run, Step, stitch_names }
+import ./notation { max_count, Motif, Part, places_marker, Row, Run, Step, stitch_names }
 import ./notes
 import ./pattern { Pattern }
 import ./piece { Printable }
-import ./writing { range_text, stitches_text }
+import ./writing { range_text, sections_text, stitches_text }
+
+const about_markers = "A count's sections give all your sts from edge to edge, in the direction "
+  + "that the next row goes, with | for each marker. Unless you're told to, slip a marker only "
+  + "when you need a st beyond it, or at the end of a row or round that doesn't say turn. So sts "
+  + "that you add at a marker go before it. Take the markers off when a row leaves no sts."
 
 pub fn for_size(pattern: Pattern, pieces: [Printable], size: Size) -> List<Text> {
   var body = List<Text>(), used = Set<Text>()
@@ -26,10 +32,27 @@ pub fn for_size(pattern: Pattern, pieces: [Printable], size: Size) -> List<Text>
     }
   }
 
+  if pieces.any(printable => places_marker(printable.piece.accepted)) {
+    heading.push(about_markers)
+  }
+
   heading + body
 }
 
+// The most bytes that sections, and the words about them, add to one size's instructions.
+pub fn sections_size(pattern: Pattern) -> Int {
+  steps =
+    pattern.pieces.sum(piece => if places_marker(piece.accepted) { piece.accepted.size } else { 0 })
+  if steps == 0 {
+    0
+  } else {
+    about_markers.size + steps * (max_markers + 1) * " | {max_count}".size
+  }
+}
+
 fn piece_lines(steps: [Step], size: Size, size_count: Size) -> List<Text> {
+  has_markers = places_marker(steps)
+
   // Repeats differ by size, so each size numbers its own rows.
   var lines = List<Text>(), work = Needles {}, row_numbers = List<Int>(), next_row = 1
   for at, step in steps {
@@ -37,7 +60,7 @@ fn piece_lines(steps: [Step], size: Size, size_count: Size) -> List<Text> {
       panic("a printable piece fits")
     }
 
-    live = stitches_text([work.live()])
+    live = count_text(work)
     row_numbers.push(next_row)
     match step {
       :cast_on(count) => if count[size] > 0 {
@@ -46,7 +69,7 @@ fn piece_lines(steps: [Step], size: Size, size_count: Size) -> List<Text> {
       :note(text) => lines.push(notes.in_size(text, size, size_count))
       :row(row) => {
         label = capitalized("{noun([step])} {next_row}")
-        lines.push("{label}: {row_text(row_in_size(row, size))}. ({live})")
+        lines.push("{label}: {row_text(row_in_size(row, size), has_markers)}. ({live})")
         next_row += 1
       }
       :repeat(repeat) if repeat.times[size] == 0 => {}
@@ -70,13 +93,18 @@ fn piece_lines(steps: [Step], size: Size, size_count: Size) -> List<Text> {
   lines
 }
 
+fn count_text(work: Needles) -> Text {
+  total = stitches_text([work.live()])
+  if work.markers.count() == 0 { total } else { "{total}: {sections_text(work.sections())}" }
+}
+
 fn noun(steps: [Step]) -> Text {
   if steps.any(step => step is :row(row) and row.kind is not :round) { "row" } else { "round" }
 }
 
 fn capitalized(label: Str) -> Text { label[..1].upper_ascii() + label[1..] }
 
-fn row_text(row: Row) -> Text {
+fn row_text(row: Row, has_markers: Bool) -> Text {
   var phrases = row.parts.map(part => match part {
     :run(_) | :fill(_, _) | :fill_to_marker(_, _) | :marker(_) => writing.part_text(part)
     :hold(holder, count) => "put the next {stitches_text(count)} on holder {holder}"
@@ -84,6 +112,8 @@ fn row_text(row: Row) -> Text {
     :resume(holder) => "return the sts on holder {holder} to the left needle"
   })
 
+  // A bare `turn` reads as a short row, which would leave her markers in other places.
+  if phrases.is_empty() and has_markers and row.kind is not :short { return "k0" }
   if row.kind is :short or phrases.is_empty() { phrases.push("turn") }
   phrases.join(", ")
 }

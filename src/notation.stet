@@ -61,6 +61,10 @@ fn Motif.each_motif(self, visit: fn(Motif)) {
   for run in runs { run.motif.each_motif(visit) }
 }
 
+pub fn places_marker(steps: [Step]) -> Bool {
+  steps.any(step => step is :row(row) and row.parts.any(part => part is :marker(:place)))
+}
+
 pub fn stitch_names(steps: [Step]) -> Set<Text> {
   var names = Set<Text>()
   for step in steps {

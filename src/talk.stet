@@ -7,6 +7,7 @@ import server/listener
 import server/rate
 import server/saved_state
 import ./dialogue
+import ./instructions
 import ./pattern { Pattern }
 import ./protocol
 import ./reply { Refusal, Reply }
@@ -172,14 +173,13 @@ fn Session.run(
 
 // A rough count of bytes. A command holds a few copies of the pattern, or of what it prints.
 fn memory_needed(pattern: Pattern, command: protocol.Command) -> Int {
-  (per_size, prose_copies) = if command is :finish | :print(_) {
-    (300, 4 * pattern.sizes.size)
+  (per_size, text_size) = if command is :finish | :print(_) {
+    (300, pattern.sizes.size * (pattern.prose_size() + instructions.sections_size(pattern)))
   } else {
-    (30, 4)
+    (30, pattern.prose_size())
   }
 
-  pattern.instruction_count() * (500 + per_size * pattern.sizes.size)
-    + prose_copies * pattern.prose_size()
+  pattern.instruction_count() * (500 + per_size * pattern.sizes.size) + 4 * text_size
 }
 
 // This ends the connection, so that lines sent after the lost one aren't taken without it.

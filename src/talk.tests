@@ -25,7 +25,21 @@ test "printing long notes in every size reserves the memory that it takes" {
   check_reservation(edit design, "finish")
 }
 
-type Filler = note | defined_stitch | long_row | holder | repeat | piece
+test "printing the longest sections in every size reserves the memory that it takes" {
+  var design = blanket(20)
+  for line in [
+    "cast on 99992",
+    "round {"k4000, place marker, ".repeat(20)}k to end",
+    "row k to end",
+  ] {
+    expect not say(edit design, line).starts_with("ERR")
+  }
+
+  for _ in 0..100 { _ = say(edit design, "repeat step 4 twice") }
+  for line in ["status", "finish", "print"] { check_reservation(edit design, line) }
+}
+
+type Filler = note | defined_stitch | long_row | holder | repeat | piece | markers
 type Fillers = List<Filler> where it.size <= 3
 type Copies = Int where 1 <= it <= 100
 type SizeCount = Int where 1 <= it <= 20
@@ -42,6 +56,10 @@ fn Filler.lines(self, number: Int) -> List<Text> {
       "row {"{name} 100000 times, ".repeat(10)}k to end",
     ]
     :holder => ["row hold 8 as {name.pad_end(40, 'x')}, resume {name.pad_end(40, 'x')}, k to end"]
+    :markers => [
+      "row {"place marker, ".repeat(20)}k to end",
+      "row {"k to marker, remove marker, ".repeat(20)}k to end",
+    ]
     :repeat => ["insert 2 row k to end", "repeat step 2 twice"]
     :piece => ["finish", "piece {"{number % 40}".pad_end(40, 'x')}", "cast on 8"]
   }
