@@ -2,13 +2,48 @@
 // shares no code with the server.
 import ./dictionary
 import ./pattern { Pattern }
-import ./samples { pattern_of, say }
+import ./samples { is_ok, pattern_of, say }
 
+type Thing = st | marker
+data WorkedRow { text: Text, is_round: Bool }
+type Stuck {}
+
+// Each needle's last thing is the one at its tip.
 type Knitter {
-  left: Int = 0,
-  right: Int = 0,
+  left: List<Thing> = [],
+  right: List<Thing> = [],
   holders: Map<Text, Int> = Map(),
-  rows: List<Text> = [],
+  rows: List<WorkedRow> = [],
+}
+
+fn insist(is_possible: Bool) {
+  if not is_possible { fail Stuck {} }
+}
+
+fn sts_on(needle: [Thing]) -> Int { needle.count(thing => thing is :st) }
+
+fn Knitter.take_loops(edit self, count: Int) {
+  while count > 0 and @left.last() == :marker { @pass_marker() }
+  for _ in 0..count { insist(@left.pop() == :st) }
+}
+
+fn Knitter.pass_marker(edit self) {
+  insist(@left.pop() == :marker)
+  @right.push(:marker)
+}
+
+fn Knitter.sts_to(self, is_marker: Bool) -> Int {
+  if not is_marker { return sts_on(@left) }
+  sts_on(@left[(@left.find_last_where(thing => thing is :marker) else fail Stuck {})..])
+}
+
+fn Knitter.sections(self) -> List<Int> {
+  var counts: List<Int> = [0]
+  for thing in @right + @left.reversed() {
+    if thing is :marker { counts.push(0) } else { counts[counts.size - 1] += 1 }
+  }
+
+  counts
 }
 
 // How many loops she slips off the left needle for a stitch, and how many more the right one has.
@@ -50,15 +85,23 @@ fn Knitter.work(edit self, phrase: Str) {
 
   words = phrase.words().list()
   if phrase == "turn" { return }
+  if phrase == "slip marker" { return @pass_marker() }
+  if phrase == "remove marker" { return insist(@left.pop() == :marker) }
+  if phrase == "place marker" {
+    @right.push(:marker)
+    return insist(@sections().size <= 21)
+  }
+
+  to_marker = phrase.contains(" marker")
   if words is ["put", .., holder] {
-    expect not @holders.has(holder) and @left >= numbers_in(phrase)[0]
-    @holders[holder] = numbers_in(phrase)[0]
-    @left -= numbers_in(phrase)[0]
-    return
+    count = if to_marker { @sts_to(true) } else { numbers_in(phrase)[0] }
+    insist(not @holders.has(holder))
+    @holders[holder] = count
+    return @take_loops(count)
   }
 
   if words is ["return", "the", "sts", "on", "holder", holder, ..] {
-    @left += @holders.swap_remove(holder) else panic("there's no such holder")
+    @left.grow_by(@holders.swap_remove(holder) else fail Stuck {}, :st)
     return
   }
 
@@ -68,13 +111,13 @@ fn Knitter.work(edit self, phrase: Str) {
   is_open = how_often.contains(" to ")
   number = numbers_in(how_often).first()
     else if is_open { 0 } else if how_often.contains("twice") { 2 } else { 1 }
+  stop = sts_on(@left) - @sts_to(to_marker) + number
   var done = 0
-  while (is_open and @left > number) or (not is_open and done < number) {
+  while (is_open and sts_on(@left) > stop) or (not is_open and done < number) {
     if bracket is none {
       (taken, made) = loops_of(phrase[..end]) else panic("an unknown stitch")
-      expect @left >= taken
-      @left -= taken
-      @right += made
+      @take_loops(taken)
+      @right.grow_by(made, :st)
     } else {
       for inner in phrases(phrase[1..end]) { @work(inner.trim()) }
     }
@@ -82,20 +125,40 @@ fn Knitter.work(edit self, phrase: Str) {
     done += 1
   }
 
-  if is_open { expect @left == number }
+  if is_open { insist(sts_on(@left) == stop) }
 }
 
-fn Knitter.work_row(edit self, row: Text) {
-  for phrase in phrases(row) { @work(phrase.trim()) }
-  expect @left == 0 or row.ends_with("turn")
+fn Knitter.work_row(edit self, row: WorkedRow) {
+  for phrase in phrases(row.text) {
+    @work(phrase.trim())
+    insist(@sections().sum() <= 100_000)
+  }
+
+  if not row.text.ends_with("turn") {
+    while not @left.is_empty() { @pass_marker() }
+    if row.is_round { @right.reverse() }
+  } else if row.is_round {
+    insist(@left.is_empty())
+  }
+
   swap(edit @left, edit @right)
+  if @sections().sum() == 0 {
+    @left.clear()
+    @right.clear()
+  }
+
   @rows.push(row)
+}
+
+fn Knitter.cast_on(edit self, count: Int) {
+  insist(count <= 100_000 - @sections().sum())
+  @left.grow_by(count, :st)
 }
 
 fn follow(printed: Str) {
   var knitter = Knitter {}
   for line in printed.lines() {
-    if line.contains("Cast on") { knitter.left += numbers_in(line)[0] }
+    if line.contains("Cast on") { knitter.cast_on(numbers_in(line)[0]) }
     (label, some(rest)) = line.cut_text(": ") else continue
     (row, some(total)) = rest.cut_text(". (") else panic("a row has no count")
     expect numbers_in(label).first() == knitter.rows.size + 1
@@ -105,11 +168,12 @@ fn follow(printed: Str) {
         for number in ends[0]..=ends[ends.size - 1] { knitter.work_row(knitter.rows[number - 1]) }
       }
     } else {
-      knitter.work_row(row)
+      knitter.work_row(WorkedRow { text: row, is_round: label.contains("Round") })
     }
 
     expect numbers_in(label).last() == knitter.rows.size
-    expect numbers_in(total) == [knitter.left + knitter.right]
+    sections = knitter.sections()
+    expect numbers_in(total) == [sections.sum()] + if sections.size > 1 { sections } else { [] }
   }
 
   expect knitter.holders.values().sum() == 0
@@ -146,6 +210,10 @@ type Shape =
   | repeat
   | cast_on
   | note
+  | place
+  | to_marker
+  | short_to_marker
+  | hold_to_marker
 
 type Action = add | change(Small) | insert(Small) | delete(Small)
 type BuiltIn = k | p | sl | yo | m1 | kfb | k2tog | p2tog | ssk | co | pu | bo
@@ -167,6 +235,11 @@ fn Move.line(self) -> Text {
     :repeat => "repeat steps 2-{2 + @a[0] % 2} {b} times"
     :cast_on => "cast on {a}"
     :note => "note Work \{{a}} cm or \{ {b} } in."
+    :place => "round k {a} , place marker, k to last {b} , place marker, k to end"
+    :to_marker =>
+      "round k to {a} before marker, [{@stitch.name}] {b} times, p to marker, slip marker, k to end"
+    :short_to_marker => "short k to marker, slip marker, {@stitch.name} {a}"
+    :hold_to_marker => "row hold to marker as arm, remove marker, k to end"
   }
 
   match @action {
@@ -218,7 +291,7 @@ fn check_printing_after(moves: [Move]) {
     if say(edit vest, "row resume arm, k to end").contains("nothing is set aside by that name") {
       _ = say(edit vest, "cancel")
       last = vest.piece().accepted.size
-      expect say(edit vest, "delete {last}").starts_with("OK")
+      expect is_ok(say(edit vest, "delete {last}"))
     }
   }
 
@@ -232,11 +305,101 @@ fn check_printing_after(moves: [Move]) {
 
     var alone = Pattern("Vest", [name])
     alone.turn_to("Back")
-    for step in steps {
-      expect say(edit alone, only_size(step, size)).starts_with("OK")
-    }
+    for step in steps { expect is_ok(say(edit alone, only_size(step, size))) }
 
     _ = say(edit alone, "finish")
     expect say(edit alone, "print {name}") == printed
+  }
+}
+
+// ## Generated rows with markers
+// The knitter tries each row before the server has judged it, so this covers refusals too.
+
+type Phrase =
+  | stitch(BuiltIn, Small)
+  | nested(BuiltIn, BuiltIn, Small, Small)
+  | to_last(BuiltIn, Small)
+  | to_marker(BuiltIn, Small)
+  | hold(Small)
+  | hold_to_marker
+  | resume
+  | place(Small)
+  | slip
+  | remove
+
+type Kind = row | round | short | cast_on(Small)
+type Phrases = List<Phrase> where it.size <= 3
+data DrawnRow { kind: Kind, phrases: Phrases, ending: BuiltIn }
+type DrawnRows = List<DrawnRow> where it.size <= 12
+
+// As the designer writes it, and as the knitter reads it.
+fn Phrase.texts(self) -> (Text, Text) {
+  both: Text = match self {
+    :stitch(stitch, times) => "{stitch.name} {times} times"
+    :nested(a, b, inner, outer) => "[{a.name}, [{b.name}, k] {inner} times, yo] {outer} times"
+    :to_last(stitch, leave) => "[{stitch.name}, p] to last {leave} sts"
+    :to_marker(stitch, leave) => "{motif_with_loops(stitch)} to {leave} sts before marker"
+    :hold(count) => return ("hold {count} as a", "put the next {count} sts on holder a")
+    :hold_to_marker => return ("hold to marker as a", "put the sts up to the marker on holder a")
+    :resume => return ("resume a", "return the sts on holder a to the left needle")
+    :place(count) => "k{count}, place marker"
+    :slip => "k to marker, slip marker"
+    :remove => "remove marker"
+  }
+
+  (both, both)
+}
+
+// She would never finish an open repeat that used none.
+fn motif_with_loops(stitch: BuiltIn) -> Text {
+  if loops_of(stitch.name) is some((0, _)) { "[{stitch.name}, k]" } else { stitch.name }
+}
+
+// Returns the designer's line, and the knitter after it unless she gets stuck.
+fn Knitter.attempt(take self, drawn: DrawnRow) -> (Text, Knitter?) {
+  if drawn.kind is :cast_on(count) {
+    @cast_on(count)
+    return ("cast on {count}", self)
+  }
+
+  ending: Text = if drawn.kind is :short { "k0" } else { "{motif_with_loops(drawn.ending)} to end" }
+  texts = drawn.phrases.map(phrase => phrase.texts()) + [(ending, ending)]
+  line = "{drawn.kind} {texts.map(text => text.0).join(", ")}"
+  text = texts.map(text => text.1).join(", ") + if drawn.kind is :short { ", turn" } else { "" }
+  was_bare = @sections().sum() == 0 and not text.contains("return")
+  @work_row(WorkedRow { text, is_round: drawn.kind is :round }) catch Stuck(_) {
+    return (line, none)
+  }
+
+  (line, if was_bare and @sections().sum() == 0 { none } else { self })
+}
+
+test "a row is accepted exactly when the knitter can work it, and leaves the sections that she has" (
+  rows: DrawnRows,
+) {
+  set_time_limit(120s)
+  check_rows(rows)
+}
+
+test "the same goes for rows that double the stitches until there are too many" {
+  set_time_limit(120s)
+  check_rows(List.filled(14, DrawnRow { kind: :row, phrases: [], ending: :kfb }))
+}
+
+fn check_rows(rows: [DrawnRow]) {
+  first_row = "k4, place marker, k5, place marker, k to end"
+  var vest = pattern_of(["cast on 12", "row {first_row}"])
+  var knitter = Knitter { left: List.filled(12, Thing.st) }
+  knitter.work_row(WorkedRow { text: first_row, is_round: false })
+  for drawn in rows {
+    (line, after) = knitter.attempt(drawn)
+    var reply = say(edit vest, line)
+    expect reply.contains("REPAIR") == (after is none)
+    if after is some(next) { knitter = next } else { reply = say(edit vest, "cancel") }
+
+    sections = knitter.sections()
+    shown = "  S: {sections.map(count => "{count}").join(" | ")}\n"
+    expect reply.starts_with(if sections.size > 1 { shown } else { "OK " })
+    expect vest.piece().needles()[0].ahead == sts_on(knitter.left)
   }
 }

@@ -1,5 +1,5 @@
 import ./pattern { Pattern }
-import ./samples { pattern_of, say }
+import ./samples { is_ok, pattern_of, say }
 
 // A reply's lines about each size, without the step, the suggestions or the last line.
 fn size_lines(reply: Str) -> List<Text> {
@@ -12,7 +12,7 @@ fn in_all_sizes(text: Str) -> List<Text> { ["S", "M", "L"].map(size => "{size}: 
 
 fn sections_after(edit design: Pattern, line: Str) -> List<Text> {
   reply = say(edit design, line)
-  expect reply.lines().last() is some(last) and last.starts_with("OK")
+  expect is_ok(reply)
   expect say(edit design, "status") == reply
   size_lines(reply)
 }

@@ -28,12 +28,14 @@ pub fn say(edit design: Pattern, line: Str) -> Text {
   reply.text().trim_end()
 }
 
+pub fn is_ok(reply: Str) -> Bool {
+  reply.lines().last() is some(last) and last.starts_with("OK")
+}
+
 pub fn pattern_of(lines: [Str]) -> Pattern {
   var design = Pattern("Vest", ["S", "M", "L"])
   design.turn_to("Back")
-  for line in lines {
-    expect say(edit design, line).lines().last() is some(last) and last.starts_with("OK")
-  }
+  for line in lines { expect is_ok(say(edit design, line)) }
 
   design
 }

@@ -1,6 +1,6 @@
 // A reply is held as lines, as their copy from the thread that made them, and as a text that
 // doubles as it grows. So it takes up to four times its size.
-import ./samples { say }
+import ./samples { is_ok, say }
 
 // The listener doesn't reserve this much or less.
 const unreserved = 64 << 10
@@ -32,7 +32,7 @@ test "printing the longest sections in every size reserves the memory that it ta
     "round {"k4000, place marker, ".repeat(20)}k to end",
     "row k to end",
   ] {
-    expect not say(edit design, line).starts_with("ERR")
+    expect is_ok(say(edit design, line))
   }
 
   for _ in 0..100 { _ = say(edit design, "repeat step 4 twice") }
