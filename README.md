@@ -67,8 +67,32 @@ A row's instructions are separated by commas.
 | `k to end`, `[k2, p2] to last 2` | Repeats to that point, and has to come out even. |
 | `hold 8/10/12 as thumb` | Sets the next stitches aside. |
 | `resume thumb` | Returns them to the left needle, to be worked next. |
+| `place marker` | Puts a marker on the right needle. |
+| `slip marker`, `remove marker` | Moves the marker to the right needle, or takes it off. No stitch may lie before it. |
+| `k to marker`, `[k2, p2] to 1/2/3 before marker` | Repeats to that point, and has to come out even. It may work nothing, and doesn't slip the marker. |
+| `hold to marker as sleeve` | Sets aside the stitches before the marker, and leaves the marker. |
 
-The last three kinds can't go inside brackets.
+Only the first two kinds can go inside brackets.
+
+## Markers
+Markers have no names, and "the marker" is the first one on the left needle. They divide a size's live stitches into sections, which are shown from edge to edge in the direction that the next row goes, with ` | ` for each marker. So a raglan's increase round is written once. examples/raglan.txt is a whole one in nine sizes, and this is a yoke in three:
+
+    > cast on 60/64/68
+    > round k20/22/24, place marker, k10, place marker, k20/22/24, place marker, k10, place marker
+    > round kfb, k to 1 before marker, kfb, slip marker, kfb, k to 1 before marker, kfb, slip marker, kfb, k to 1 before marker, kfb, slip marker, kfb, k to 1 before marker, kfb, slip marker
+    > round k to end
+    > repeat steps 3-4 9/11/13 times
+      S: 40 | 30 | 40 | 30 | 0
+      M: 46 | 34 | 46 | 34 | 0
+      L: 52 | 38 | 52 | 38 | 0
+    OK Yoke, 5 steps: 140/160/180 sts live.
+
+- A marker is also slipped, unasked, when a loop beyond it is used or held, or a full row ends. So `k to end` passes markers, and a `yo` at a marker goes before it unless `slip marker` came first.
+- A row or a short row turns the work, so the next one meets the markers in the opposite order. A round doesn't turn it.
+- `cast on` and `resume` put their stitches at the tip of the left needle, before any marker there.
+- When a row leaves no live stitches, the markers come off. A piece may be finished with markers on.
+- A row needs a repair if it can't find or reach the marker, if one stitch or one hold would take loops from both sides of a marker, or if a size would have more than 20 at once.
+- While her size has markers, a knitter's counts give the sections, as in `(30 sts: 20 | 10 | 0)`. Her instructions explain that once, above the first piece.
 
 ## Other commands
 | Command | Meaning |
@@ -78,7 +102,7 @@ The last three kinds can't go inside brackets.
 | `piece NAME`, `discard NAME` | Starts a piece or turns back to it, or removes it. |
 | `change N STEP`, `insert N STEP`, `delete N` | Edits step N, and rechecks the later ones. |
 | `pick N`, `fix STEP`, `cancel` | In repair mode: takes a suggestion, retypes the step that doesn't fit, or goes back to the last version that did. |
-| `status`, `list` | Shows the piece's counts or its mismatch, or lists its steps. |
+| `status`, `list` | Shows the piece's counts and sections or its mismatch, or lists its steps. |
 | `finish` | Finishes the piece, and prints it for each size. |
 | `print`, `print SIZE` | Prints the whole pattern, once every piece is finished. |
 | `strict` | For the rest of the connection, turns an `ERR` into a `BYE` that names the line. `REPAIR` still leaves it open. |
@@ -142,6 +166,6 @@ The first three groups are about carrying out one command on one pattern. The co
 | protocol, dialogue, reports, reply | Requests, carrying them out, and what's said back |
 | pattern, piece, renumbering, dictionary, quotas | A design, and the rules for changing it |
 | notation, reading, writing, notes | Steps as data and as text, and the lists in a note |
-| counting, needles, knitting | Checking a repeat, a row and a piece |
+| counting, markers, needles, knitting | Checking a repeat, its markers, a row and a piece |
 | by_hand, one_size, editing, commands | The terms that claims are stated in |
 | repairs, slots, instructions | Suggestions, the counts that they vary, and what's printed for knitters |

@@ -214,8 +214,8 @@ test "the steps that help shows can be entered as they are" {
   with_server(() => {
     help = send("ann", "help")
     examples = help.lines().filter(line => line.size - line.trim_start().size == 4)
-    expect send("ann", "new S/M/L Vest\npiece Back\n{examples.join("\n")}")
-      .contains("OK Back, 8 steps")
+    replies = send("ann", "new S/M/L Vest\npiece Back\n{examples.join("\n")}")
+    expect replies.contains("OK Back, 8 steps") and replies.contains("OK Back, 11 steps")
   })
 }
 
@@ -254,6 +254,20 @@ test "the example sweater is accepted, and printed in nine sizes" {
     expect not replies.contains("ERR") and not replies.contains("REPAIR")
     expect replies.count("=== Harbour Sweater, size") == 9
     expect replies.contains("15 steps: 148/168/184/202/216/236/252/270/288 sts live")
+    expect replies.ends_with("finished: 0 sts live.\nBYE Happy knitting.\n")
+  })
+}
+
+const raglan: [u8] = embed "../examples/raglan.txt"
+
+test "the example raglan is accepted, and printed in nine sizes" {
+  with_server(() => {
+    whole = scenarios.write_bytes_until("ann", raglan, 10s, reply => reply.is_closed())
+    replies = whole.bytes().utf8_lossy()
+    expect not replies.contains("ERR") and not replies.contains("REPAIR")
+    expect replies.count("=== Quayside Raglan, size") == 9
+    expect replies.contains("another 17 times. (224 sts: 66 | 46 | 66 | 46 | 0)")
+    expect replies.contains("another 39 times. (432 sts: 126 | 90 | 126 | 90 | 0)")
     expect replies.ends_with("finished: 0 sts live.\nBYE Happy knitting.\n")
   })
 }

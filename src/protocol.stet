@@ -23,11 +23,15 @@ pub const help = """
     round resume sleeve, k to end
     short k12
     note Work until \{30/32.5/35} cm
+  A row can use markers. "The marker" is the first one on the left needle.
+    round k4, place marker, k4, place marker, k to end
+    round k to 1 before marker, kfb, slip marker, k to end
+    round k to marker, remove marker, hold to marker as cuff, k to end
   change N STEP, insert N STEP, delete N
                           edit step N, and recheck the later ones
   pick N, fix STEP, cancel
                           in repair mode: take a suggestion, retype the step, or go back
-  status, list            show the piece's stitch counts, or its steps
+  status, list            show the piece's stitch counts and sections, or its steps
   finish                  finish the piece, and print it for each size
   print, print SIZE       print the whole pattern
   quit
