@@ -74,17 +74,18 @@ pub fn Needles.work_row(edit self, row: Row, size: Size) {
 
   if row.kind is not :short and @ahead > 0 { fail Problem.left_over(@ahead) }
   if not has_stitches and @live() == 0 { fail Problem.no_stitches }
-  @end_row(row.kind)
+  if @markers.count() > 0 { @turn_markers(row.kind) }
+  @set(@behind, @ahead)  // The needles change hands.
 }
 
-fn Needles.end_row(edit self, kind: RowKind) {
+// Leaves the markers as the next row will find them.
+fn Needles.turn_markers(edit self, kind: RowKind) {
   if @live() == 0 { @markers = Markers {} }
   if kind is not :short {
     while not @markers.left.is_empty() { @markers.slip(@behind) }
   }
 
   if kind is :round { @markers.start_round(@behind) } else { @markers.turn() }
-  @set(@behind, @ahead)  // The needles change hands.
 }
 
 fn Needles.work_part(edit self, part: Part, size: Size) {
@@ -138,11 +139,14 @@ fn Needles.work_part(edit self, part: Part, size: Size) {
 }
 
 // Works a motif whose loops are `once`, and slips the markers that it passes.
-fn Needles.work_motif(edit self, motif: Motif, once: Loops, times: Count, size: Size) {
+inline fn Needles.work_motif(edit self, motif: Motif, once: Loops, times: Count, size: Size) {
   (ahead, behind) = (@ahead, @behind)
   @set(ahead - times * once.uses, behind + times * once.makes)
-  if not @has_passed_marker() { return }
+  if @has_passed_marker() { @slip_passed(motif, size, ahead, behind) }
+}
 
+// The needles had `ahead` and `behind` stitches before the motif was worked.
+fn Needles.slip_passed(edit self, motif: Motif, size: Size, ahead: Count, behind: Count) {
   tally = Tally(motif, size)
   while @has_passed_marker() {
     beyond = @marker()
