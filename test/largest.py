@@ -57,6 +57,27 @@ def most_repeated_rows():
     ann.say("finish")
 
 
+def most_markers():
+    """Every row passes 20 markers, each of them deep in its own pass of a large bracket."""
+    ann = Designer()
+    ann.say("cast on 86016")
+    ann.say("round " + "k4095, place marker, k1, " * 20 + "k to end")
+    ann.say("row " + "[" * 13 + "k0," * 2500 + "k]" + "2]" * 12 + " to end")
+    ann.say("repeat step 3 110 times")
+    ann.say("row k to 4000 before marker, slip marker, k to end", "REPAIR")
+    ann.say("cancel")
+    ann.say("discard Panel")
+
+    ann.say("piece Band")
+    ann.say("cast on 100000")
+    ann.say("round " + "k4000, place marker, " * 20 + "k to end")
+    ann.say("round k to end")
+    ann.say("repeat step 3 100000 times")
+    ann.say("row k to 40 before marker, slip marker, k to end", "REPAIR")
+    ann.say("cancel")
+    assert sum("(100000 sts: 4000 | 4000 |" in line for line in ann.say("finish")) == 3 * 20
+
+
 def small_piece(stitches):
     ann = Designer()
     ann.say(f"cast on {stitches}")
@@ -66,8 +87,8 @@ def small_piece(stitches):
 
 
 def many_at_once():
-    with ThreadPoolExecutor(102) as pool:
-        jobs = [pool.submit(most_instructions), pool.submit(most_repeated_rows)]
+    with ThreadPoolExecutor(103) as pool:
+        jobs = [pool.submit(job) for job in [most_instructions, most_repeated_rows, most_markers]]
         jobs += [pool.submit(small_piece, stitches) for stitches in range(10, 110)]
         for job in jobs:
             job.result()
