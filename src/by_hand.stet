@@ -63,8 +63,10 @@ pub spec fn made_before_marker(stitches: [Stitch], loops: Int) -> Int? {
 
 // The markers once she has worked these stitches, from needles that had `ahead` and `behind`.
 pub spec fn after_passing(start: Markers, ahead: Int, behind: Int, stitches: [Stitch]) -> Markers? {
+  decreases start.left.size
+
   beyond = start.left.last() else return start
-  if ahead - beyond >= used(stitches) { return start }
+  if not (0 <= ahead - beyond < used(stitches)) { return start }
   count = try made_before_marker(stitches, ahead - beyond)
   after_passing(try slipped(start, behind + count), ahead, behind, stitches)
 }
@@ -120,25 +122,33 @@ pub spec fn stop_of(start: Needles, part: Part, size: Int) -> Int? {
 
 pub spec fn after_part(start: Needles, part: Part, size: Int) -> Needles? {
   stitches = stitches_of(start, part, size)
-  ahead = start.ahead - used(stitches)
-  behind = start.behind + made(stitches)
-  markers = try after_passing(start.markers, start.ahead, start.behind, stitches)
   match part {
-    :run(_) => needles_with(ahead, behind, start.held, markers)
+    :run(_) => after_stitches(start, stitches)
     :fill(motif, _) | :fill_to_marker(motif, _) => {
       once = written_out(motif, size)
       if not (1 <= used(once) <= max_count and made(once) <= max_count) { return none }
-      if stop_of(start, part, size) != ahead { return none }
-      needles_with(ahead, behind, start.held, markers)
+      if stop_of(start, part, size) != start.ahead - used(stitches) { return none }
+      after_stitches(start, stitches)
     }
     :hold(name, counts) => after_hold(start, name, number(counts, size))
     :hold_to_marker(name) => after_hold(start, name, start.ahead - try start.markers.left.last())
     :resume(name) => {
       at = try start.held.find_where(holder => holder.name == name)
-      needles_with(ahead + start.held[at].count, behind, start.held.without(at), markers)
+      needles_with(
+        start.ahead + start.held[at].count,
+        start.behind,
+        start.held.without(at),
+        start.markers,
+      )
     }
-    :marker(action) => needles_with(ahead, behind, start.held, try after_action(start, action))
+    :marker(action) =>
+      needles_with(start.ahead, start.behind, start.held, try after_action(start, action))
   }
+}
+
+pub spec fn after_stitches(start: Needles, stitches: [Stitch]) -> Needles? {
+  markers = try after_passing(start.markers, start.ahead, start.behind, stitches)
+  needles_with(start.ahead - used(stitches), start.behind + made(stitches), start.held, markers)
 }
 
 pub spec fn after_hold(start: Needles, name: Text, count: Int) -> Needles? {

@@ -1,5 +1,8 @@
 // The live stitches of one size, and what a row does to them.
-import ./by_hand { after_part, after_parts, after_row, all_loops, knitted, made, set_aside, used }
+import ./by_hand {
+  after_hold, after_part, after_parts, after_passing, after_row, after_stitches, after_turning,
+  all_loops, as_stitch, knitted, made, repeated, set_aside, used, written_out,
+}
 import ./counting { motif_loops, Tally }
 import ./markers { Markers, max_markers }
 import ./notation { Count, Loops, max_count, Motif, Part, Row, RowKind }
@@ -80,9 +83,22 @@ pub fn Needles.work_row(edit self, row: Row, size: Size) {
 
 // Leaves the markers as the next row will find them.
 fn Needles.turn_markers(edit self, kind: RowKind) {
+  proved require kind is :short or @ahead == 0
+
+  claim after_turning(old self, kind) == @markers
+  claim self == Needles { ..old self, markers: @markers }
+
   if @live() == 0 { @markers = Markers {} }
   if kind is not :short {
-    while not @markers.left.is_empty() { @markers.slip(@behind) }
+    spec all = @markers.right + @markers.left.map(_ => @behind)
+    while not @markers.left.is_empty() {
+      invariant all.size == @markers.count()
+      invariant every at, before in all { before == (@markers.right.get(at) else @behind) }
+
+      @markers.slip(@behind)
+    }
+
+    prove @markers.right == all
   }
 
   if kind is :round { @markers.start_round(@behind) } else { @markers.turn() }
@@ -140,17 +156,47 @@ fn Needles.work_part(edit self, part: Part, size: Size) {
 
 // Works a motif whose loops are `once`, and slips the markers that it passes.
 inline fn Needles.work_motif(edit self, motif: Motif, once: Loops, times: Count, size: Size) {
+  proved require once.uses == used(written_out(motif, size))
+  proved require once.makes == made(written_out(motif, size))
+
+  spec end = after_stitches(old self, repeated(written_out(motif, size), times))
+
+  claim succeeds == (end is not none)
+  claim if succeeds { end == self }
+
   (ahead, behind) = (@ahead, @behind)
   @set(ahead - times * once.uses, behind + times * once.makes)
-  if @has_passed_marker() { @slip_passed(motif, size, ahead, behind) }
+  if @has_passed_marker() { @slip_passed(motif, proof_only(times), size, ahead, behind) }
 }
 
 // The needles had `ahead` and `behind` stitches before the motif was worked.
-fn Needles.slip_passed(edit self, motif: Motif, size: Size, ahead: Count, behind: Count) {
+fn Needles.slip_passed(
+  edit self,
+  motif: Motif,
+  times: ProofOnly<Count>,
+  size: Size,
+  ahead: Count,
+  behind: Count,
+) {
+  spec stitches = repeated(written_out(motif, size), times)
+
+  proved require @ahead == ahead - used(stitches)
+
+  spec end = after_passing(old @markers, ahead, behind, stitches)
+
+  claim succeeds == (end is not none)
+  claim if succeeds {
+    end == @markers and self == Needles { ..old self, markers: @markers }
+  }
+
   tally = Tally(motif, size)
   while @has_passed_marker() {
+    invariant after_passing(@markers, ahead, behind, stitches) == end
+
     beyond = @marker()
-    count = tally.made_before(motif, size, ahead - beyond) else fail Problem.stitch_across(beyond)
+    before: Count = ahead - beyond
+    proof counting.marker_in_repeat(written_out(motif, size), times, before)
+    count = tally.made_before(motif, size, before) else fail Problem.stitch_across(beyond)
     @markers.slip(behind + count)
   }
 }
@@ -160,12 +206,19 @@ fn Needles.has_passed_marker(self) -> Bool {
 }
 
 fn Needles.hold(edit self, name: Text, count: Count) {
+  claim succeeds == (after_hold(old self, name, count) is not none)
+  claim if succeeds { after_hold(old self, name, count) == self }
+
   if @held.any(holder => holder.name == name) { fail Problem.holder_in_use(name) }
   if @held.size == max_holders { fail Problem.too_many_holders }
   ahead = @ahead
   @set(ahead - count, @behind)
   while @has_passed_marker() {
-    if @marker() != ahead { fail Problem.hold_across(@marker()) }
+    invariant after_passing(@markers, ahead, @behind, [as_stitch(count)])
+      == after_passing(old @markers, ahead, @behind, [as_stitch(count)])
+
+    before: Count = ahead - @marker()
+    if before > 0 { fail Problem.hold_across(@marker()) }
     @markers.slip(@behind)
   }
 
