@@ -6,6 +6,7 @@ import ./by_hand {
 import ./counting { motif_loops, Tally }
 import ./markers { Markers, max_markers }
 import ./notation { Count, Loops, max_count, Motif, Part, Row, RowKind }
+import ./sections { marker_count, sts_before }
 
 pub const max_holders = 50
 
@@ -41,6 +42,10 @@ pub fn Needles.live(self) -> Count { @ahead + @behind }
 
 // The live stitches on each side of each marker, in the direction that the next row goes.
 pub fn Needles.sections(self) -> List<Count> {
+  // **Her own sections.** There's one count for each stretch between her markers and the edges.
+  claim result.size == marker_count(self) + 1
+  claim every at, count in result { count == sts_before(self, at) - sts_before(self, at - 1) }
+
   ends = @markers.right + @markers.left.reversed().map(beyond => @live() - beyond) + [@live()]
   List.filled_by(ends.size, at => ends[at] - if at == 0 { 0 } else { ends[at - 1] })
 }
