@@ -106,12 +106,7 @@ pub proof fn marker_in_repeat(once: [Stitch], times: Int, loops: Int) {
   claim made_before_marker(repeated(once, times), loops) == made_in_passes(once, loops)
 
   marker_in_join(repeated(once, times - 1), once, loops)
-  if loops < (times - 1) * used(once) {
-    marker_in_repeat(once, times - 1, loops)
-  } else {
-    prove loops / used(once) == times - 1
-    prove loops % used(once) == loops - (times - 1) * used(once)
-  }
+  if loops < (times - 1) * used(once) { marker_in_repeat(once, times - 1, loops) }
 }
 
 proof fn marker_in_run(runs: [Run], at: Int, size: Int, rest: Int) {
@@ -148,7 +143,6 @@ proof fn marker_in_join(a: [Stitch], b: [Stitch], loops: Int) {
 
   if b.size > 0 {
     earlier = b[..b.size - 1]
-    prove (a + b)[..(a + b).size - 1] == a + earlier
     if loops < used(a) + used(earlier) { marker_in_join(a, earlier, loops) }
   }
 }

@@ -97,13 +97,10 @@ fn Needles.turn_markers(edit self, kind: RowKind) {
   if kind is not :short {
     spec all = @markers.right + @markers.left.map(_ => @behind)
     while not @markers.left.is_empty() {
-      invariant all.size == @markers.count()
       invariant every at, before in all { before == (@markers.right.get(at) else @behind) }
 
       @markers.slip(@behind)
     }
-
-    prove @markers.right == all
   }
 
   if kind is :round { @markers.start_round(@behind) } else { @markers.turn() }

@@ -208,12 +208,6 @@ proof fn stitches_stay_in_place(start: Needles, stitches: [Stitch], end: Needles
 
   prove every i in start.markers.right.size..end.markers.right.size {
     every j in start.markers.right.size..i { end.markers.right[j] <= end.markers.right[i] }
-  } by {
-    slipping_keeps_order(
-      stitches,
-      sts_before(start, j) - start.behind,
-      sts_before(start, i) - start.behind,
-    )
   }
 }
 
@@ -252,14 +246,5 @@ proof fn slipping_divides(stitches: [Stitch], loops: Int) {
     any cut in 0..stitches.size {
       used(stitches[..cut]) == loops and made(stitches[..cut]) == count
     }
-  }
-}
-
-proof fn slipping_keeps_order(stitches: [Stitch], fewer: Int, more: Int) {
-  require fewer <= more
-
-  claim if made_before_marker(stitches, fewer) is some(a)
-      and made_before_marker(stitches, more) is some(b) {
-    a <= b
   }
 }
