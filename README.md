@@ -111,12 +111,18 @@ Markers have no names, and "the marker" is the first one on the left needle. The
 ## What's proved
 The proofs begin once a line has been read, and end before a reply is put into words, apart from a note's text. They take each stitch's counts as given, and cover only commands that don't panic. src/by_hand.stet says what it means for steps to fit.
 
-The first three groups are about carrying out one command on one pattern. The connection may still turn that command away, if the pattern was changed elsewhere, the server is full or a daily quota is spent. That it saves a change before confirming it is only tested.
+The first four groups are about carrying out one command on one pattern. The connection may still turn that command away, if the pattern was changed elsewhere, the server is full or a daily quota is spent. That it saves a change before confirming it is only tested.
 
 **Rows**
 - Nested repeats are counted exactly as if they were written out stitch by stitch.
 - Every accepted full row works or sets aside exactly the stitches available, in all of the pattern's sizes and on every pass of a repeat. That stays true through any command.
 - A row changes the total of live and held stitches only by what its stitches make and use.
+
+**Markers**
+- A row is accepted exactly when it can be worked by the rules for markers, with its repeats written out, and it leaves the markers where those rules put them.
+- No stitch or hold takes loops from both sides of a marker. An instruction or a cast-on changes a section's count only by what it works, sets aside or adds there, and placing or removing a marker only splits a section or joins two.
+- The end of a round leaves the sections as they were, and that of any other row reverses them. Markers come off by themselves only when no stitches are live.
+- The sections that are worked out for a size are its live stitches between each marker and the next, from edge to edge. That `status` and each printed line show those of the right size and row is only tested.
 
 **Edits**
 - A new step, `change`, `insert`, `delete`, `fix` and `pick` make the edit that was asked for. After `insert` or `delete`, a repeat covers the same rows, apart from the one that came or went.
@@ -152,8 +158,8 @@ The first three groups are about carrying out one command on one pattern. The co
 - The counts of the twelve built-in stitches, against a list and a test knitter who knows them all.
 - Reading commands and the notation, the replies' wording, that names ignore case, and that a stitch's counts can't change while a row uses it.
 - That `finish` marks the piece as finished and `cancel` goes back, each leaving the accepted steps alone. That's proved of a piece, but not of the commands.
-- That suggestions are found, move one count a short way, and come in a sensible order. All but the order is tried on generated pieces, with nested brackets, open repeats, short rows, holders and repeats of steps.
-- The printed text. The test knitter follows it stitch by stitch after generated dialogues, and each size has to match the pattern entered for that size alone, notes included.
+- That suggestions are found, move one count a short way, and come in a sensible order. All but the order is tried on generated pieces, with nested brackets, open repeats, short rows, holders, markers and repeats of steps.
+- The printed text. The test knitter follows it stitch by stitch after generated dialogues, and has to have the sections that it gives. Each size has to match the pattern entered for that size alone, notes included.
 - That a generated file does the same with `strict` as without it, up to its first `ERR`, and that a generated note is refused or printed as a slow model says.
 - Quotas, the limit on a search for suggestions, the memory that's reserved for a long reply, two connections to one pattern, and that a confirmed change survives a crash or a power failure.
 - That a browser which is sent to the port is turned away at its first line.
@@ -167,5 +173,5 @@ The first three groups are about carrying out one command on one pattern. The co
 | pattern, piece, renumbering, dictionary, quotas | A design, and the rules for changing it |
 | notation, reading, writing, notes | Steps as data and as text, and the lists in a note |
 | counting, markers, needles, knitting | Checking a repeat, its markers, a row and a piece |
-| by_hand, one_size, editing, commands | The terms that claims are stated in |
+| by_hand, one_size, sections, editing, commands | The terms that claims are stated in, and the proof that no stitch crosses a marker |
 | repairs, slots, instructions | Suggestions, the counts that they vary, and what's printed for knitters |
