@@ -119,7 +119,7 @@ The first four groups are about carrying out one command on one pattern. The con
 - A row changes the total of live and held stitches only by what its stitches make and use.
 
 **Markers**
-- A row is accepted exactly when it can be worked by the rules for markers, with its repeats written out, and it leaves the markers where those rules put them.
+- A row fits exactly when it can be worked by the rules for markers, with its repeats written out, and it leaves the markers where those rules put them.
 - No stitch or hold takes loops from both sides of a marker. An instruction or a cast-on changes a section's count only by what it works, sets aside or adds there, and placing or removing a marker only splits a section or joins two.
 - The end of a round leaves the sections as they were, and that of any other row reverses them. Markers come off by themselves only when no stitches are live.
 - The sections that are worked out for a size are its live stitches between each marker and the next, from edge to edge. That `status` and each printed line show those of the right size and row is only tested.
