@@ -1,7 +1,7 @@
 # Notes
 
 ## Open questions
-There are none.
+- Should a note's 200 bytes be for each size? `add size` copies an entry into each of a note's lists, and isn't refused if that takes the note past 200. Such a note prints, but has to be shortened or split when it's retyped to grade it.
 
 ## Rules that must always hold
 1. Every full row that was accepted uses exactly the stitches available, in every size.
@@ -15,18 +15,23 @@ There are none.
 9. Of a list in braces, a knitter sees her own size's entry and no other.
 10. No stitch crosses a marker. In every size, a section's count changes only by what I work, cast on, set aside or resume in it, or when a marker splits or joins it.
 11. The sections printed for a knitter are the ones that she has on her needles.
+12. A new size starts with exactly the counts of the size that it was copied from.
+13. Adding or dropping a size changes no other size's counts.
 
 ## Other rules
 - A piece may be finished with live stitches, and the instructions say how many remain.
 - A row that isn't full is a short row. A `round` straight after one works only the stitches up to the edge, since that's how a knitter gets back to the start of the round.
 - Patterns are saved under a key, and never expire.
 - `strict` gets OK at any time, lasts until its connection closes, and isn't saved. From then on, a line that would get ERR gets `BYE Line N: ` and the same words, where N counts all of the connection's lines from 1. Every earlier reply still arrives, and what it confirmed stays saved. REPAIR doesn't close the connection, and any other BYE keeps its words.
-- In a note, braces hold one entry for each size, or one for all, separated by slashes. A size's instructions show its entry without the braces or any spaces around it, and `list` shows the note as typed. A note is refused if a list has the wrong number of entries or an empty one, or if its braces are nested or unmatched. An entry that's only spaces is empty.
-- A note that was saved before braces had a meaning, and that breaks those rules, is printed whole as it stands. That's the one exception to rule 9, and it doesn't stop its pattern from being opened, edited or finished.
+- In a note, braces hold one entry for each size, or one for all, separated by slashes. A size's instructions show its entry without the braces or any spaces around it, and `list` shows the note as typed, apart from the entries of sizes that were added or dropped since. A note is refused if a list has the wrong number of entries or an empty one, or if its braces are nested or unmatched. An entry that's only spaces is empty.
+- A note that was saved before braces had a meaning, and that breaks those rules, is printed whole as it stands. That's the one exception to rule 9, and it doesn't stop its pattern from being opened, edited or finished. Adding or dropping a size leaves it whole, even if its lists would then have the right number of entries.
+- In a note's list that has an entry for each size, a new size gets a copy of the named size's entry, and a dropped size's is taken out. A list of one entry stays as it is.
 - Repair mode shows only the first step that doesn't fit. Until every step fits, plain new steps are refused, though `change`, `insert` and `delete` work, and `cancel` drops all of those edits. Other pieces can be worked on meanwhile, and a repair survives a lost connection.
 - A suggestion moves one count by up to 50, and never to 0. That count is in the broken step, the latest repeat or the latest cast-on, with up to three suggestions for each. Later steps may then need repairs of their own. A huge row or piece may get fewer suggestions, or none.
 - A count inside brackets that's the same in all sizes is never suggested to differ by size.
-- Editing a finished piece makes it unfinished.
+- Editing a finished piece makes it unfinished. Adding or dropping a size isn't an edit.
+- A size can be added or dropped during a repair. That applies to the steps being repaired and to those that `cancel` goes back to, and the reply is the usual OK.
+- Dropping the last size that doesn't fit ends a repair, as a `fix` would. Its edits are accepted, so that piece has to be finished again.
 - A repeat of steps covers earlier rows and the notes between them, but no cast-on or other repeat. It follows its rows when steps are inserted or deleted, and takes in a step that's inserted among them. Its only row can't be deleted.
 - While a row uses a stitch, only that stitch's meaning can be redefined, and its name keeps its spelling. A name can't be another's once all its final digits are dropped, as `k2` would be.
 - A holder belongs to one piece, takes one lot of stitches at a time, and is resumed whole. `resume` needs that holder in every size that works the row.
@@ -38,10 +43,11 @@ There are none.
 - A suggestion may move the count in `before marker`, as it may that in `to last`. It never gives a count to a plain `to marker`.
 - A short row can't cross the start of a round. Right and wrong sides aren't tracked.
 - A row on empty needles is a mismatch, unless it makes stitches or resumes a holder. A size may work 0 stitches of a short row, and so 0 on the way back.
-- Names, and the first word of a command, ignore the case of ASCII letters.
+- Names, the first word of a command, and every word of `add size` and `drop size` ignore the case of ASCII letters.
+- A line that begins with `add` or `drop`, and doesn't go on with `size`, is an unknown command.
 - An erased pattern may stay in the server's files for up to a day.
 - Once one connection changes a pattern, any other has to `open` it again.
 - The connection closes after a wrong key, an unknown command or a line that isn't clean UTF-8 text before a pattern is open, an overlong line, a failed save, or an hour of silence.
 - A pattern has at most 20 sizes, 50 pieces, 500 stitches in its dictionary, 5,000 steps and 30,000 instructions. One size of a piece has at most 100,000 live stitches, 50 holders, 20 markers at once, and 300,000 instructions with its rows repeated. A step, a stitch, a pair of brackets, or placing, slipping or removing a marker counts as one instruction, and any hold or a resume as ten.
-- A line has at most 8,192 bytes and 16 levels of brackets. A name has 40 bytes (a stitch's 24), and a title, note or meaning has 200, as typed.
+- A line has at most 8,192 bytes and 16 levels of brackets. A name has 40 bytes (a stitch's 24), and a title, note or meaning has 200, as typed. Added sizes may take a note past that.
 - In any 24 hours, an address may start 200 patterns and add 150,000 instructions to patterns. Deleting earns none back. Beyond that, a line that would add more isn't saved and closes the connection, while other commands still work. A restart clears these counts.
