@@ -27,6 +27,22 @@ pub fn in_size(note: Str, size: Size, size_count: Size) -> Text {
   text
 }
 
+// The note for another range of sizes, each of which takes the entries of the size at its source.
+// Returns none if the note's braces break the rules.
+pub fn resized(note: Str, size_count: Size, sources: [Size]) -> Text? {
+  spans = read_spans(note, size_count) catch Refusal(_) { return none }
+  var text = ""
+  for span in spans {
+    match span {
+      :plain(words) => text.add(words)
+      :list([for_all]) => text.add("\{{for_all}}")
+      :list(entries) => text.add("\{{sources.map(size => entries[size]).join("/")}}")
+    }
+  }
+
+  text
+}
+
 fn read_spans(note: Str, size_count: Size) -> List<Span> {
   // The spans are the whole note, and every brace in it is one end of a list that keeps the rules.
   claim if succeeds { as_typed(result) == note }

@@ -129,3 +129,23 @@ test "any note is refused or printed just as the model says" (choices: Choices) 
     }
   }
 }
+
+test "in another range of sizes, any note reads for each as it did for its source" (
+  choices: Choices,
+) {
+  note = choices.map(choice => fragments[Int(choice) % fragments.size]).join("")
+  ranges: List<(Size, List<Size>)> = [
+    (1, [0, 0]),
+    (2, [1]),
+    (2, [0, 1, 1]),
+    (3, [0, 2]),
+    (3, [0, 0, 1, 2]),
+  ]
+
+  for (size_count, sources) in ranges {
+    after = resized(note, size_count, sources)
+    for size, source in sources {
+      expect model(after else "}", size, sources.size) == model(note, source, size_count)
+    }
+  }
+}

@@ -1,0 +1,42 @@
+// Rewrites steps for another range of sizes.
+import ./notation { Motif, Numbers, Part, Repeat, Row, Run, Step }
+import ./notes
+
+// For each size of the new range, the position of the old size that it takes its numbers from.
+pub type Sources = List<Size>
+
+// The steps are written for `size_count` sizes.
+pub fn resized(steps: [Step], size_count: Size, sources: Sources) -> List<Step> {
+  steps.map(step => resized_step(step, size_count, sources))
+}
+
+fn resized_step(step: Step, size_count: Size, sources: Sources) -> Step {
+  match step {
+    :cast_on(count) => :cast_on(picked(count, sources))
+    :row(row) => :row(Row { ..row, parts: row.parts.map(part => resized_part(part, sources)) })
+    :repeat(repeat) => :repeat(Repeat { ..repeat, times: picked(repeat.times, sources) })
+    :note(text) => :note(notes.resized(text, size_count, sources) else text)
+  }
+}
+
+fn resized_part(part: Part, sources: Sources) -> Part {
+  match part {
+    :run(run) => :run(resized_run(run, sources))
+    :fill(motif, leave) => :fill(resized_motif(motif, sources), picked(leave, sources))
+    :fill_to_marker(motif, leave) =>
+      :fill_to_marker(resized_motif(motif, sources), picked(leave, sources))
+    :hold(holder, count) => :hold(holder, picked(count, sources))
+    :hold_to_marker(_) | :resume(_) | :marker(_) => part
+  }
+}
+
+fn resized_run(run: Run, sources: Sources) -> Run {
+  Run { motif: resized_motif(run.motif, sources), times: picked(run.times, sources) }
+}
+
+fn resized_motif(motif: Motif, sources: Sources) -> Motif {
+  :group(runs) = motif else return motif
+  :group(runs.map(run => resized_run(run, sources)))
+}
+
+fn picked(numbers: Numbers, sources: Sources) -> Numbers { sources.map(size => numbers[size]) }
