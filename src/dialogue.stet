@@ -42,6 +42,10 @@ pub fn run(edit pattern: Pattern, command: Command) -> Reply {
   }
 
   match command {
+    :add_size(name, side, source) => {
+      pattern.add_size(name, side, source)
+      sizes_reply(pattern)
+    }
     :define(definition) => Reply { message: definition_text(pattern.define(definition)) }
     :stitches => Reply {
       message: "{pattern.stitches.definitions.size} stitches.",
@@ -151,6 +155,10 @@ fn read_step(pattern: Pattern, line: Str) -> Step {
 }
 
 fn status(pattern: Pattern) -> Reply { reports.status(pattern.piece(), pattern.sizes) }
+
+fn sizes_reply(pattern: Pattern) -> Reply {
+  Reply { message: "The sizes are {pattern.sizes.join("/")}." }
+}
 
 fn definition_text(definition: Definition) -> Text {
   stitch = definition.stitch

@@ -3,8 +3,10 @@ import server/store
 import ./dictionary { Definition, Dictionary }
 import ./notation { stitch_names }
 import ./piece { Piece }
+import ./protocol { check_sizes, Side }
 import ./quotas { max_pieces, max_steps, max_written, written }
 import ./reply { Refusal }
+import ./resizing { Sources }
 
 pub type Pattern {
   pub readonly title: Text,
@@ -26,6 +28,24 @@ pub fn Pattern.new(title: Str, sizes: List<Text>) -> Pattern {
   claim result.is_sound() and result.sizes == sizes
 
   Pattern { title, sizes, stitches: dictionary.standard() }
+}
+
+pub fn Pattern.add_size(edit self, name: Str, side: Side, source_name: Str) {
+  source = @size_position(source_name)
+  var sizes = copy @sizes
+  sizes.insert(if side is :before { source } else { source + 1 }, name)
+  @resize(sizes, List.filled_by(sizes.size, size => if size <= source { size } else { size - 1 }))
+}
+
+fn Pattern.resize(edit self, sizes: List<Text>, sources: Sources) {
+  check_sizes(sizes)
+  @pieces = @pieces.map(piece => piece.resized(sources))
+  @sizes = sizes
+}
+
+fn Pattern.size_position(self, name: Str) -> Size {
+  @sizes.find_where(size => size.equals_no_case_ascii(name))
+    else fail Refusal("There's no size called {name}. The sizes are {@sizes.join("/")}.")
 }
 
 // A row holds a copy of each of its stitches, so a stitch that's in use can only get a new meaning,

@@ -8,6 +8,7 @@ import ./notation { Step }
 import ./quotas
 import ./renumbering
 import ./reply { Refusal }
+import ./resizing { Sources }
 
 pub type Piece {
   pub readonly name: Text,
@@ -220,6 +221,19 @@ fn check_repeats(steps: [Step]) {
     if steps[repeat.first] is not :row(_) or steps[repeat.last] is not :row(_) {
       fail Refusal("What step {at + 1} repeats has to begin and end with a row.")
     }
+  }
+}
+
+// ## Sizes
+
+// The same piece in another range of sizes.
+pub fn Piece.resized(self, sources: Sources) -> Piece {
+  Piece {
+    name: @name,
+    size_count: sources.size,
+    accepted: resizing.resized(@accepted, @size_count, sources),
+    draft: @draft.map(draft => resizing.resized(draft, @size_count, sources)),
+    is_finished: @is_finished,
   }
 }
 

@@ -11,6 +11,8 @@ pub const help = """
   strict                  at the top of a file: stop at the first line that's refused
   new S/M/L TITLE         start a pattern in those sizes, and get its key
   open KEY, erase KEY     come back to a pattern, or remove it for good
+  add size XL after L, add size XS before S
+                          add a size, which starts with the named size's numbers
   stitch cdd uses 3 makes 1 MEANING
                           define a stitch (stitches lists them all)
   piece NAME              start a piece, or turn back to one (discard NAME removes it)
@@ -51,6 +53,7 @@ pub type Request =
 // A request about the pattern that's open. Steps stay as text, since reading one takes the
 // pattern's stitches and sizes.
 pub type Command =
+  | add_size(name: Text, side: Side, source: Text)
   | define(Definition)
   | stitches
   | piece(name: Text)
@@ -60,6 +63,9 @@ pub type Command =
   | alter(Alteration)
   | finish
   | print(size: Text?)
+
+// Where a new size goes, beside the one that it's copied from.
+pub type Side = before | after
 
 // A change to the current piece.
 pub type Alteration =
@@ -96,6 +102,7 @@ pub fn parse(bytes: [u8]) -> Request {
 fn parse_command(line: Str) -> Command? {
   (verb, rest) = first_word(line)
   match (verb.lower_ascii(), rest) {
+    ("add", _) => parse_new_size(try after_word(rest, "size"))
     ("stitch", _) => :define(parse_definition(rest))
     ("stitches", "") => :stitches
     ("piece", _) => :piece(name(rest, "piece's name"))
@@ -122,6 +129,15 @@ fn parse_command(line: Str) -> Command? {
   }
 }
 
+fn parse_new_size(text: Str) -> Command {
+  if text.words().list() is [new, word, source]
+      and Side.from_name(word.lower_ascii()) is some(side) {
+    return :add_size(size_name(new), side, size_name(source))
+  }
+
+  fail Refusal("Write it like this: add size XL after L, or add size XS before S")
+}
+
 fn parse_definition(text: Str) -> Definition {
   words = text.words().list()
   [stitch, "uses", used, "makes", made, ..] = words
@@ -135,8 +151,24 @@ pub fn first_word(text: Str) -> (Str, Str) {
   (word, (rest else "").trim())
 }
 
+// The rest of the text, if it begins with this word.
+fn after_word(text: Str, expected: Str) -> Str? {
+  (word, rest) = first_word(text)
+  if word.equals_no_case_ascii(expected) { rest } else { none }
+}
+
 fn parse_sizes(text: Str) -> List<Text> {
-  sizes = text.split('/').map(size => name(size, "size's name"))
+  sizes = text.split('/').map(size => size_name(size))
+  check_sizes(sizes)
+  sizes
+}
+
+fn size_name(word: Str) -> Text {
+  if word.has('/') { fail Refusal("A size's name can't have a slash.") }
+  name(word, "size's name")
+}
+
+pub fn check_sizes(sizes: [Text]) {
   if sizes.size > max_sizes {
     fail Refusal("A pattern can have at most {max_sizes} sizes.")
   }
@@ -144,8 +176,6 @@ fn parse_sizes(text: Str) -> List<Text> {
   if Set.of(sizes.map(size => size.lower_ascii())).size < sizes.size {
     fail Refusal("Each size needs a name of its own.")
   }
-
-  sizes
 }
 
 pub fn name(text: Str, what: Str) -> Text { bounded(text, what, max_name_size) }

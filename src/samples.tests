@@ -32,9 +32,10 @@ pub fn is_ok(reply: Str) -> Bool {
   reply.lines().last() is some(last) and last.starts_with("OK")
 }
 
-pub fn pattern_of(lines: [Str]) -> Pattern {
-  var design = Pattern("Vest", ["S", "M", "L"])
-  design.turn_to("Back")
+pub fn pattern_of(lines: [Str]) -> Pattern { design_of("Vest", ["piece Back"] + lines) }
+
+pub fn design_of(title: Str, lines: [Str]) -> Pattern {
+  var design = Pattern(title, ["S", "M", "L"])
   for line in lines { expect is_ok(say(edit design, line)) }
 
   design
