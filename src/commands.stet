@@ -10,10 +10,13 @@ import ./repairs
 
 pub spec fn spares_the_rest(command: Command, before: Pattern, after: Pattern) -> Bool {
   if after.title != before.title { return false }
-  if command is not :add_size(_, _, _) and after.sizes != before.sizes { return false }
+  if command is not :add_size(_, _, _) | :drop_size(_) and after.sizes != before.sizes {
+    return false
+  }
+
   if command is not :define(_) and after.stitches != before.stitches { return false }
   match command {
-    :add_size(_, _, _) =>
+    :add_size(_, _, _) | :drop_size(_) =>
       after.current == before.current and after.pieces.size == before.pieces.size
     :define(_) | :stitches | :status | :list | :print(_) =>
       after.pieces == before.pieces and after.current == before.current

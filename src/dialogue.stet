@@ -46,6 +46,10 @@ pub fn run(edit pattern: Pattern, command: Command) -> Reply {
       pattern.add_size(name, side, source)
       sizes_reply(pattern)
     }
+    :drop_size(name) => {
+      pattern.drop_size(name)
+      sizes_reply(pattern)
+    }
     :define(definition) => Reply { message: definition_text(pattern.define(definition)) }
     :stitches => Reply {
       message: "{pattern.stitches.definitions.size} stitches.",

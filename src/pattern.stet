@@ -37,6 +37,13 @@ pub fn Pattern.add_size(edit self, name: Str, side: Side, source_name: Str) {
   @resize(sizes, List.filled_by(sizes.size, size => if size <= source { size } else { size - 1 }))
 }
 
+pub fn Pattern.drop_size(edit self, name: Str) {
+  dropped = @size_position(name)
+  var sizes = copy @sizes
+  _ = sizes.remove(dropped)
+  @resize(sizes, List.filled_by(sizes.size, size => if size < dropped { size } else { size + 1 }))
+}
+
 fn Pattern.resize(edit self, sizes: List<Text>, sources: Sources) {
   check_sizes(sizes)
   @pieces = @pieces.map(piece => piece.resized(sources))

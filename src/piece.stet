@@ -226,15 +226,17 @@ fn check_repeats(steps: [Step]) {
 
 // ## Sizes
 
-// The same piece in another range of sizes.
+// The same piece in another range of sizes. If a repair was only for sizes that are gone, its edits
+// are accepted, and like any others they leave the piece to be finished again.
 pub fn Piece.resized(self, sources: Sources) -> Piece {
-  Piece {
-    name: @name,
-    size_count: sources.size,
-    accepted: resizing.resized(@accepted, @size_count, sources),
-    draft: @draft.map(draft => resizing.resized(draft, @size_count, sources)),
-    is_finished: @is_finished,
+  (name, size_count) = (@name, sources.size)
+  draft = @draft.map(steps => resizing.resized(steps, @size_count, sources))
+  if draft is some(steps) and first_mismatches(steps, size_count).is_empty() {
+    return Piece { name, size_count, accepted: steps }
   }
+
+  accepted = resizing.resized(@accepted, @size_count, sources)
+  Piece { name, size_count, accepted, draft, is_finished: @is_finished }
 }
 
 // ## Finishing

@@ -13,6 +13,7 @@ pub const help = """
   open KEY, erase KEY     come back to a pattern, or remove it for good
   add size XL after L, add size XS before S
                           add a size, which starts with the named size's numbers
+  drop size M             take a size and its numbers out of every piece
   stitch cdd uses 3 makes 1 MEANING
                           define a stitch (stitches lists them all)
   piece NAME              start a piece, or turn back to one (discard NAME removes it)
@@ -54,6 +55,7 @@ pub type Request =
 // pattern's stitches and sizes.
 pub type Command =
   | add_size(name: Text, side: Side, source: Text)
+  | drop_size(name: Text)
   | define(Definition)
   | stitches
   | piece(name: Text)
@@ -103,6 +105,7 @@ fn parse_command(line: Str) -> Command? {
   (verb, rest) = first_word(line)
   match (verb.lower_ascii(), rest) {
     ("add", _) => parse_new_size(try after_word(rest, "size"))
+    ("drop", _) => :drop_size(size_name(try after_word(rest, "size")))
     ("stitch", _) => :define(parse_definition(rest))
     ("stitches", "") => :stitches
     ("piece", _) => :piece(name(rest, "piece's name"))
@@ -169,6 +172,7 @@ fn size_name(word: Str) -> Text {
 }
 
 pub fn check_sizes(sizes: [Text]) {
+  if sizes.is_empty() { fail Refusal("A pattern needs at least one size.") }
   if sizes.size > max_sizes {
     fail Refusal("A pattern can have at most {max_sizes} sizes.")
   }
