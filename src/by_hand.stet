@@ -215,7 +215,7 @@ pub spec fn after_plain_step(start: Needles, step: Step, size: Int) -> Needles? 
     :cast_on(count) =>
       needles_with(start.ahead + number(count, size), start.behind, start.held, start.markers)
     :row(row) => after_row(start, row, size)
-    :note(_) => start
+    :note(_) | :whole_note(_) => start
     :repeat(_) => none
   }
 }

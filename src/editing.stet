@@ -12,7 +12,7 @@ pub spec fn may_stand_at(steps: [Step], at: Int, step: Step) -> Bool {
   repeat.last < at <= steps.size
     and steps[repeat.first] is :row(_)
     and steps[repeat.last] is :row(_)
-    and every i in repeat.first..repeat.last + 1 { steps[i] is :row(_) | :note(_) }
+    and every i in repeat.first..repeat.last + 1 { steps[i] is :row(_) | :note(_) | :whole_note(_) }
 }
 
 pub spec fn has_proper_repeats(steps: [Step]) -> Bool {
@@ -25,7 +25,7 @@ pub spec fn is_allowed(steps: [Step], wanted: Edit) -> Bool {
     :change(at, step) => at < steps.size and has_proper_repeats(steps.with_item_at(at, step))
     :insert(at, step) => at <= steps.size
       and may_stand_at(steps, at, step)
-      and (step is :row(_) | :note(_) or not any other in steps {
+      and (step is :row(_) | :note(_) | :whole_note(_) or not any other in steps {
         other is :repeat(repeat) and repeat.first < at <= repeat.last
       })
     :delete(at) => at < steps.size and not any other in steps {

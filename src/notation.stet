@@ -41,7 +41,14 @@ pub data Row { kind: RowKind, parts: List<Part> }
 pub data Repeat { first: Size, last: Size, times: Numbers } where first <= last
 
 // One line of a piece. Positions count from 0 in the code, and from 1 for the designer.
-pub type Step = cast_on(Numbers) | row(Row) | repeat(Repeat) | note(Text)
+pub type Step =
+  | cast_on(Numbers)
+  | row(Row)
+  | repeat(Repeat)
+  | note(Text)
+  // A note that was saved before braces had a meaning, and broke the rules for them when the sizes
+  // changed. As a plain note, it might now pass for one whose lists have an entry for each size.
+  | whole_note(Text)
 
 // Calls `visit` for each motif that's written in the step, including those inside brackets.
 pub fn Step.each_motif(self, visit: fn(Motif)) {

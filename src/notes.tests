@@ -74,6 +74,29 @@ test "a note that was saved with bad braces is printed whole, and doesn't get in
   expect say(edit vest, "finish").count("\n  {note}\n") == 3
 }
 
+test "such a note stays whole when the sizes come to match its list" {
+  note = each(`Use {A/B}`, `Use {A/B/C/D}`, `Use {1/2/3} or {A/B}`, `Use {1/2/3} :-}`)
+  var vest = pattern_of(["cast on 10"])
+  vest.piece().add(:note(note))
+  _ = say(edit vest, "finish")
+  for line in ["add size XL after L", "drop size S", "drop size M", "add size S before L"] {
+    _ = say(edit vest, line)
+    expect say(edit vest, "print").count("\n  {note}\n") == vest.sizes.size
+    expect say(edit vest, "list").contains("  2. note {note}\n")
+  }
+}
+
+test "such a note is still one that a repeat can cover, and that can be retyped" {
+  var vest = pattern_of(["cast on 10", "row k10"])
+  vest.piece().add(:note(`Use {A/B}`))
+  for line in ["row p10", "drop size L", "repeat steps 2-4 twice"] { _ = say(edit vest, line) }
+  (deleted, row, note) = each((2, 3, 2), (4, 2, 3))
+  _ = say(edit vest, "delete {deleted}")
+  expect say(edit vest, "list").contains("4. repeat step {row} twice")
+  _ = say(edit vest, "change {note} note Use \{A/B}")
+  expect say(edit vest, "finish").contains("\n  Use B\n")
+}
+
 // ## A slow model
 
 // Reads a note one character at a time, and returns none if it breaks a rule.

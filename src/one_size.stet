@@ -16,7 +16,7 @@ pub spec fn are_alike(a: Step, b: Step, size: Int) -> Bool {
       and repeat.first == other.first
       and repeat.last == other.last
       and number(repeat.times, size) == number(other.times, size)
-    :note(_) => a == b
+    :note(_) | :whole_note(_) => a == b
   }
 }
 

@@ -118,7 +118,7 @@ pub fn Pattern.prose_size(self) -> Int {
   for piece in @pieces {
     size += piece.name.size
     for step in piece.steps() {
-      if step is :note(text) { size += text.size }
+      if step is :note(text) | :whole_note(text) { size += text.size }
     }
   }
 

@@ -23,7 +23,7 @@ pub fn worked(steps: [Step], size: Size) -> List<Int> {
   for step in steps {
     count = match step {
       :repeat(repeat) => 1 + repeat.times[size] * counts[repeat.first..repeat.last + 1].sum()
-      :cast_on(_) | :row(_) | :note(_) => written(step)
+      :cast_on(_) | :row(_) | :note(_) | :whole_note(_) => written(step)
     }
 
     counts.push(count)

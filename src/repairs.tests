@@ -133,7 +133,7 @@ fn counts_of(step: Step) -> List<Numbers> {
   match step {
     :cast_on(count) => [count]
     :repeat(repeat) => [repeat.times]
-    :note(_) => []
+    :note(_) | :whole_note(_) => []
     :row(row) => row.parts.flat_map(part => match part {
       :run(run) => counts_in(:group([run]))
       :fill(motif, leave) | :fill_to_marker(motif, leave) => counts_in(motif) + [leave]

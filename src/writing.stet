@@ -10,7 +10,7 @@ pub fn step_text(step: Step) -> Text {
     :row(row) => "{row.kind.name} {row.parts.map(part_text).join(", ")}"
     :repeat(repeat) =>
       "repeat {range_text("step", repeat.first + 1, repeat.last + 1)} {times_text(repeat.times)}"
-    :note(text) => "note {text}"
+    :note(text) | :whole_note(text) => "note {text}"
   }
 }
 
