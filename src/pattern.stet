@@ -3,7 +3,7 @@ import server/store
 import ./dictionary { Definition, Dictionary }
 import ./notation { stitch_names }
 import ./piece { Piece }
-import ./protocol { check_sizes, Side }
+import ./protocol { check_sizes, max_prose_size, Side }
 import ./quotas { max_pieces, max_steps, max_written, written }
 import ./reply { Refusal }
 import ./resizing { Sources }
@@ -111,14 +111,22 @@ pub fn Pattern.instruction_count(self) -> Int {
   @pieces.sum(piece => max(piece.accepted.sum(written), piece.steps().sum(written)))
 }
 
-// The bytes in its title, names, meanings and notes, which is the most that one size prints.
-pub fn Pattern.prose_size(self) -> Int {
+// The bytes in its title, names, meanings and notes.
+pub fn Pattern.prose_size(self) -> Int { @prose_size_by(note => note.size) }
+
+// The most of those that one size prints. A note grows as sizes are added, but no size gets more of
+// it than was typed.
+pub fn Pattern.printed_prose_size(self) -> Int {
+  @prose_size_by(note => min(note.size, max_prose_size))
+}
+
+fn Pattern.prose_size_by(self, note_size: fn(Str) -> Int) -> Int {
   var size = @title.size
   for known in @stitches.definitions { size += known.stitch.name.size + known.meaning.size }
   for piece in @pieces {
     size += piece.name.size
     for step in piece.steps() {
-      if step is :note(text) | :whole_note(text) { size += text.size }
+      if step is :note(text) | :whole_note(text) { size += note_size(text) }
     }
   }
 

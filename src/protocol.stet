@@ -5,7 +5,7 @@ import ./reply { Refusal }
 
 const max_sizes = 20
 const max_name_size = 40
-const max_prose_size = 200
+pub const max_prose_size = 200
 
 pub const help = """
   strict                  at the top of a file: stop at the first line that's refused

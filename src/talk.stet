@@ -174,7 +174,7 @@ fn Session.run(
 // A rough count of bytes. A command holds a few copies of the pattern, or of what it prints.
 fn memory_needed(pattern: Pattern, command: protocol.Command) -> Int {
   (per_size, text_size) = if command is :finish | :print(_) {
-    (300, pattern.sizes.size * (pattern.prose_size() + instructions.sections_size(pattern)))
+    (300, pattern.sizes.size * (pattern.printed_prose_size() + instructions.sections_size(pattern)))
   } else {
     (30, pattern.prose_size())
   }

@@ -82,3 +82,22 @@ test "whatever fills a pattern, a long reply reserves the memory that it takes" 
     check_reservation(edit design, line)
   }
 }
+
+// Each of these notes comes to have 19 long entries, of which a size prints just one.
+fn with_grown_notes() -> Pattern {
+  var design = blanket(2)
+  for _ in 0..50 { _ = say(edit design, "note \{{"x".repeat(196)}/y}") }
+  for size in 2..20 { expect is_ok(say(edit design, "add size s{size} after s0")) }
+  design
+}
+
+test "notes that grew with the sizes reserve the memory that they take" {
+  var design = with_grown_notes()
+  for line in ["list", "finish", "print"] { check_reservation(edit design, line) }
+}
+
+test "they don't reserve so much more that a pattern which printed before is turned away" {
+  var design = with_grown_notes()
+  _ = say(edit design, "finish")
+  expect memory_needed(design, :print(none)) <= 8 * say(edit design, "print").size
+}

@@ -12,11 +12,11 @@ slowest = {}
 
 
 class Designer:
-    def __init__(self, address="127.0.0.1"):
+    def __init__(self, address="127.0.0.1", sizes=SIZES):
         connection = socket.create_connection(("127.0.0.1", PORT), 120, (address, 0))
         self.stream = connection.makefile("rw")
         self.stream.readline()
-        self.key = self.say(f"new {SIZES} Blanket")[-1].split()[-1]
+        self.key = self.say(f"new {sizes} Blanket")[-1].split()[-1]
         self.say("piece Panel")
 
     def say(self, line, expected="OK"):
@@ -39,6 +39,8 @@ def most_instructions():
         ann.say(longest)
     ann.say(longest, "ERR A pattern can have at most 30000 instructions.")
     ann.say("change 1 cast on 5000", "REPAIR")
+    ann.say("drop size s0")
+    ann.say("add size Big after s19")
     ann.say("cancel")
     ann.say("list")
     ann.say("finish")
@@ -76,6 +78,20 @@ def most_markers():
     ann.say("row k to 40 before marker, slip marker, k to end", "REPAIR")
     ann.say("cancel")
     assert sum("(100000 sts: 4000 | 4000 |" in line for line in ann.say("finish")) == 3 * 20
+
+
+def longest_notes():
+    """Every note grows to 19 times the length that it was typed in, and still prints."""
+    ann = Designer(sizes="s0/s1")
+    entry = "x" * 196
+    for _ in range(5000):
+        ann.say("note {" + entry + "/y}")
+    ann.say("finish")
+    for size in range(2, 20):
+        ann.say(f"add size s{size} after s0")
+    ann.say("list")
+    assert ann.say("print").count(f"  {entry}\n") == 5000 * 19
+    ann.say("drop size s0")
 
 
 def small_piece(stitches):
@@ -131,8 +147,10 @@ def strict_files():
 
 
 command = [os.environ["PROGRAM"], "--listen", f"127.0.0.1:{PORT}"]
-for scenario in [many_at_once, most_in_a_day, strict_files]:
-    with subprocess.Popen(command, stdout=subprocess.PIPE) as server:
+for scenario in [many_at_once, longest_notes, most_in_a_day, strict_files]:
+    # README.md says that 512 MB is enough to print the largest pattern.
+    limits = {"STET_MEMORY": "512M"} if scenario is longest_notes else {}
+    with subprocess.Popen(command, stdout=subprocess.PIPE, env=os.environ | limits) as server:
         try:
             server.stdout.readline()
             scenario()
