@@ -312,6 +312,52 @@ fn check_printing_after(moves: [Move]) {
   }
 }
 
+// ## Generated changes of size
+
+data SizeChange { is_added: Bool, is_before: Bool, named: u8 }
+type SizeChanges = List<SizeChange> where it.size <= 6
+type Moves = List<Move> where it.size <= 12
+
+test "however sizes come and go, each is printed as the one that it came from was" (
+  moves: Moves,
+  changes: SizeChanges,
+) {
+  set_time_limit(120s)
+  var vest = pattern_of(["cast on 20/24/30", "row k to end", "row p to end", "finish"])
+  for move in moves {
+    // She keeps a move only if the piece can be finished after it.
+    var tried = copy vest
+    for line in [move.line(), "pick 1"] { _ = say(edit tried, line) }
+    if is_ok(say(edit tried, "finish")) { vest = tried }
+  }
+
+  var sizes = copy vest.sizes
+  var printed = sizes.map(name => instructions_in(edit vest, name))
+  for turn, change in changes {
+    at = Int(change.named) % sizes.size
+    if change.is_added or sizes.size == 1 {
+      (side, place) = if change.is_before { ("before", at) } else { ("after", at + 1) }
+      _ = say(edit vest, "add size N{turn} {side} {sizes[at]}")
+      sizes.insert(place, "N{turn}")
+      printed.insert(place, printed[at])
+    } else {
+      _ = say(edit vest, "drop size {sizes.remove(at)}")
+      _ = printed.remove(at)
+    }
+
+    expect vest.sizes == sizes
+    expect sizes.map(name => instructions_in(edit vest, name)) == printed
+  }
+}
+
+// Leaves out the first line and the last, which name the size.
+fn instructions_in(edit design: Pattern, name: Str) -> Text {
+  printed = say(edit design, "print {name}")
+  expect is_ok(printed)
+  lines = printed.lines()
+  lines[1..lines.size - 1].join("\n")
+}
+
 // ## Generated rows with markers
 // The knitter tries each row before the server has judged it, so this covers refusals too.
 
