@@ -1,7 +1,7 @@
 // Each place where a step has numbers is a slot. This finds them, and changes one.
-import ./by_hand { all_written_out, number, written_out }
+import ./by_hand { number, written_out }
 import ./notation { Motif, Numbers, Part, Repeat, Row, Run, Step }
-import ./one_size { are_alike, is_alike_part }
+import ./one_size { are_alike, runs_are_alike }
 
 // In a row, this is an instruction's position, and then a position inside each pair of brackets on
 // the way in. It's empty for a cast-on or a repeat.
@@ -197,17 +197,9 @@ proof fn motifs_are_alike(motif: Motif, route: [Size], a: Numbers, b: Numbers, s
     motifs_are_alike(runs[at].motif, route[1..], a, b, size)
     if motif_with(motif, route, a) is :group(with_a)
         and motif_with(motif, route, b) is :group(with_b) {
-      runs_are_alike(with_a, with_b, size)
+      runs_are_alike(with_a, size, with_b, size)
     }
   }
-}
-
-proof fn runs_are_alike(a: [Run], b: [Run], size: Int) {
-  require a.size == b.size, every at, run in a { is_alike_part(:run(run), :run(b[at]), size) }
-
-  claim all_written_out(a, size) == all_written_out(b, size)
-
-  if a.size > 0 { runs_are_alike(a[..a.size - 1], b[..a.size - 1], size) }
 }
 
 pub proof fn own_numbers_change_nothing(step: Step, route: [Size], own: Numbers) {
