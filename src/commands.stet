@@ -1,10 +1,10 @@
 // What each command may do to a pattern. These are the terms of the claims on `dialogue.run`.
 import ./by_hand { fits, leaves_nothing_aside }
-import ./editing { Edit, is_allowed }
+import ./editing { Edit, is_allowed, skipping }
 import ./notation { Step }
 import ./pattern { Pattern }
-import ./piece { is_edited, Piece }
-import ./protocol { Alteration, Command }
+import ./piece { has_same_counts, is_edited, keeps_its_stage, Piece }
+import ./protocol { Alteration, Command, Side }
 import ./reading { read_step }
 import ./repairs
 
@@ -16,8 +16,9 @@ pub spec fn spares_the_rest(command: Command, before: Pattern, after: Pattern) -
 
   if command is not :define(_) and after.stitches != before.stitches { return false }
   match command {
-    :add_size(_, _, _) | :drop_size(_) =>
-      after.current == before.current and after.pieces.size == before.pieces.size
+    :add_size(_, _, _) | :drop_size(_) => after.current == before.current
+      and after.pieces.size == before.pieces.size
+      and every at, was in before.pieces { keeps_its_stage(was, after.pieces[at]) }
     :define(_) | :stitches | :status | :list | :print(_) =>
       after.pieces == before.pieces and after.current == before.current
     :alter(_) | :finish => after.current == before.current
@@ -80,6 +81,38 @@ pub spec fn is_altered(wanted: Edit, before: Pattern, after: Pattern) -> Bool {
   current_piece(before) is some(was)
     and current_piece(after) is some(now)
     and is_edited(wanted, was, now)
+}
+
+// The new size stands beside the named one, and has its counts. Every other size has its own.
+pub spec fn is_size_added(
+  name: Text,
+  side: Side,
+  source_name: Text,
+  before: Pattern,
+  after: Pattern,
+) -> Bool {
+  source = size_position(before, source_name) else return false
+  at = if side is :before { source } else { source + 1 }
+  after.sizes == before.sizes[..at] + [name] + before.sizes[at..]
+    and has_counts_of(before, source, after, at)
+    and every size in 0..before.sizes.size {
+      has_counts_of(before, size, after, skipping(at, size))
+    }
+}
+
+pub spec fn is_size_dropped(name: Text, before: Pattern, after: Pattern) -> Bool {
+  at = size_position(before, name) else return false
+  after.sizes == before.sizes.without(at)
+    and every size in 0..after.sizes.size { has_counts_of(before, skipping(at, size), after, size) }
+}
+
+spec fn size_position(design: Pattern, name: Str) -> Int? {
+  design.sizes.find_where(size => size.equals_no_case_ascii(name))
+}
+
+spec fn has_counts_of(before: Pattern, source: Int, after: Pattern, size: Int) -> Bool {
+  after.pieces.size == before.pieces.size
+    and every at, was in before.pieces { has_same_counts(was, source, after.pieces[at], size) }
 }
 
 pub spec fn may_finish(design: Pattern) -> Bool {

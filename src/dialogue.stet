@@ -1,6 +1,7 @@
 // Carries out a command on a pattern. Nothing here waits or saves.
 import ./commands {
-  asked_edit, is_altered, is_ready_to_print, may_alter, may_finish, spares_the_rest,
+  asked_edit, is_altered, is_ready_to_print, is_size_added, is_size_dropped, may_alter, may_finish,
+  spares_the_rest,
 }
 import ./dictionary { Definition }
 import ./instructions
@@ -31,6 +32,22 @@ pub fn run(edit pattern: Pattern, command: Command) -> Reply {
           and not is_over_quota()
           and not Pattern.check_quotas failed _)
       and (if succeeds { is_altered(wanted, old pattern, pattern) })
+  }
+
+  // **Sizes.** A new size has the counts of the one that it's copied from, and no other size's
+  // counts change.
+  claim if succeeds and command is :add_size(name, side, source) {
+    is_size_added(name, side, source, old pattern, pattern)
+  }
+
+  claim if succeeds and command is :drop_size(name) { is_size_dropped(name, old pattern, pattern) }
+
+  // A pattern that printed before prints straight afterwards.
+  claim if succeeds
+      and command is :add_size(_, _, _) | :drop_size(_)
+      and (old pattern).is_sound()
+      and is_ready_to_print(old pattern, none) {
+    is_ready_to_print(pattern, none)
   }
 
   // **Finishing.** It takes steps, no repair, and nothing set aside in any of the pattern's sizes.

@@ -5,6 +5,7 @@ import ./editing { Edit, has_proper_repeats, is_allowed, is_made, may_stand_at }
 import ./knitting { are_first_mismatches, first_mismatches, Mismatch }
 import ./needles { Needles }
 import ./notation { Step }
+import ./one_size { are_same_steps }
 import ./quotas
 import ./renumbering
 import ./reply { Refusal }
@@ -226,9 +227,32 @@ fn check_repeats(steps: [Step]) {
 
 // ## Sizes
 
+// One size has just the counts that another had, in the steps that the designer is working on, and
+// in any that she can go back to.
+pub spec fn has_same_counts(before: Piece, source: Int, after: Piece, size: Int) -> Bool {
+  are_same_steps(before.steps(), source, after.steps(), size)
+    and (ends_repair(before, after)
+      or are_same_steps(before.accepted, source, after.accepted, size))
+}
+
+// It has its name, no new repair, and needs no finishing again unless a repair has ended.
+pub spec fn keeps_its_stage(before: Piece, after: Piece) -> Bool {
+  after.name == before.name
+    and (before.draft is not none or after.draft is none)
+    and after.is_finished == (before.is_finished and not ends_repair(before, after))
+}
+
+spec fn ends_repair(before: Piece, after: Piece) -> Bool {
+  before.draft is not none and after.draft is none
+}
+
 // The same piece in another range of sizes. If a repair was only for sizes that are gone, its edits
 // are accepted, and like any others they leave the piece to be finished again.
 pub fn Piece.resized(self, sources: Sources) -> Piece {
+  claim if is_sound(self) and sources.all(source => source < @size_count) { is_sound(result) }
+  claim result.size_count == sources.size and keeps_its_stage(self, result)
+  claim every size, source in sources { has_same_counts(self, source, result, size) }
+
   (name, size_count) = (@name, sources.size)
   draft = @draft.map(steps => resizing.resized(steps, @size_count, sources))
   if draft is some(steps) and first_mismatches(steps, size_count).is_empty() {
