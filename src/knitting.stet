@@ -78,7 +78,6 @@ pub fn knit(steps: [Step], size: Size) -> Needles {
   for at, step in steps {
     invariant after_steps(steps[..at], size) == work
 
-    proof steps_stay_stuck(steps, at + 1, size)
     work_step(edit work, steps[..at], step, size)
   }
 
@@ -110,8 +109,6 @@ fn work_block(edit work: Needles, block: [Step], size: Size) {
   claim if fails Mismatch(mismatch) { mismatch.size == size }
 
   for at, step in block {
-    invariant after_block(old work, block[..at], size) == work
-
     proof block_stays_stuck(old work, block, at + 1, size)
     work_plain_step(edit work, step, at, size)
   }
@@ -130,12 +127,6 @@ fn work_plain_step(edit work: Needles, step: Step, at: Size, size: Size) {
   } catch problem {
     fail Mismatch { at, size, available, problem }
   }
-}
-
-proof fn steps_stay_stuck(steps: [Step], count: Int, size: Int) {
-  require 0 <= count <= steps.size
-
-  claim if after_steps(steps[..count], size) is none { after_steps(steps, size) is none }
 }
 
 proof fn passes_stay_stuck(start: Needles, block: [Step], fewer: Int, more: Int, size: Int) {

@@ -58,7 +58,6 @@ fn after_deletion(step: Step, steps: [Step], at: Size) -> Step {
 
   // A repeat that loses an end row also loses the notes that are then no longer between rows.
   while first == at or steps[first] is :note(_) | :whole_note(_) {
-    invariant first >= repeat.first
     invariant every i in repeat.first..first {
       i == at or steps.get(i) is some(:note(_) | :whole_note(_))
     }
@@ -67,6 +66,7 @@ fn after_deletion(step: Step, steps: [Step], at: Size) -> Step {
   }
 
   while last == at or steps[last] is :note(_) | :whole_note(_) {
+    // As above, the repeat gives up no row but the deleted one.
     invariant every i in last + 1..repeat.last + 1 {
       i == at or steps.get(i) is some(:note(_) | :whole_note(_))
     }

@@ -230,8 +230,6 @@ fn Search.fits(self, wrong: WrongSize) -> Bool {
 
   var work = copy wrong.start
   for at in @at..@steps.size {
-    invariant after_steps(@steps[..at], wrong.size) == work
-
     knitting.work_step(edit work, @steps[..at], @steps[at], wrong.size) catch _ { return false }
   }
 

@@ -1,9 +1,9 @@
 // Rewrites steps for another range of sizes.
-import ./by_hand { all_written_out, after_steps, written_out }
+import ./by_hand { after_steps, written_out }
 import ./editing { has_proper_repeats }
 import ./notation { Motif, Numbers, Part, Repeat, Row, Run, Step }
 import ./notes
-import ./one_size { are_same_steps, is_same_part, is_same_work, runs_are_alike }
+import ./one_size { are_same_steps, is_same_part, is_same_work }
 
 // For each size of the new range, the position of the old size that it takes its numbers from.
 pub type Sources = List<Size>
@@ -61,14 +61,7 @@ fn resized_motif(motif: Motif, sources: Sources) -> Motif {
   claim every size, source in sources { written_out(result, size) == written_out(motif, source) }
 
   :group(runs) = motif else return motif
-  new = runs.map(run => resized_run(run, sources))
-  prove every size, source in sources {
-    all_written_out(runs, source) == all_written_out(new, size)
-  } by {
-    runs_are_alike(runs, source, new, size)
-  }
-
-  :group(new)
+  :group(runs.map(run => resized_run(run, sources)))
 }
 
 fn picked(numbers: Numbers, sources: Sources) -> Numbers { sources.map(size => numbers[size]) }
