@@ -2,6 +2,7 @@
 
 ## Open questions
 - Should a note's 200 bytes be for each size? `add size` copies an entry into each of a note's lists, and isn't refused if that takes the note past 200. Such a note prints, but has to be shortened or split when it's retyped to grade it.
+- Should such notes count for more in an address's daily quota? They're one instruction each, but can grow to about 3,800 bytes. So one address can now store about 570 MB in a day, where its notes came to 30 MB at most.
 
 ## Rules that must always hold
 1. Every full row that was accepted uses exactly the stitches available, in every size.

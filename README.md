@@ -94,10 +94,26 @@ Markers have no names, and "the marker" is the first one on the left needle. The
 - A row needs a repair if it can't find or reach the marker, if one stitch or one hold would take loops from both sides of a marker, or if a size would have more than 20 at once.
 - While her size has markers, a knitter's counts give the sections, as in `(30 sts: 20 | 10 | 0)`. Her instructions explain that once, above the first piece.
 
+## Changing the sizes
+`add size XL after L` and `add size XS before S` put a new size beside the one that's named. It starts with that size's numbers in every piece, and with its entries in the notes, so grade it with `change`. `drop size M` takes a size and its numbers out. A pattern has from 1 to 20 sizes.
+
+    > cast on 36/40/44
+    OK Hand, 1 step: 36/40/44 sts live.
+    > add size XL after L
+    OK The sizes are S/M/L/XL.
+    > drop size M
+    OK The sizes are S/L/XL.
+    > list
+      1. cast on 36/44/44
+    OK That's Hand, of Hand.
+
+Finished pieces stay finished, so a pattern that printed before prints straight afterwards. If a piece is in repair and you drop the last size that doesn't fit, the repair ends. Its edits are accepted, and as after any edit, that piece has to be finished again.
+
 ## Other commands
 | Command | Meaning |
 |-|-|
 | `new S/M/L TITLE`, `open KEY`, `erase KEY` | Starts, reopens or removes a pattern. |
+| `add size XL after L`, `add size XS before S`, `drop size M` | Adds a size as a copy of the one that's named, or removes one. |
 | `stitch cdd uses 3 makes 1 MEANING`, `stitches` | Defines a stitch, or lists them. Twelve common ones are there from the start. |
 | `piece NAME`, `discard NAME` | Starts a piece or turns back to it, or removes it. |
 | `change N STEP`, `insert N STEP`, `delete N` | Edits step N, and rechecks the later ones. |
@@ -111,7 +127,7 @@ Markers have no names, and "the marker" is the first one on the left needle. The
 ## What's proved
 The proofs begin once a line has been read, and end before a reply is put into words, apart from a note's text. They take each stitch's counts as given, and cover only commands that don't panic. src/by_hand.stet says what it means for steps to fit.
 
-The first four groups are about carrying out one command on one pattern. The connection may still turn that command away, if the pattern was changed elsewhere, the server is full or a daily quota is spent. That it saves a change before confirming it is only tested.
+The first five groups are about carrying out one command on one pattern. The connection may still turn that command away, if the pattern was changed elsewhere, the server is full or a daily quota is spent. That it saves a change before confirming it is only tested.
 
 **Rows**
 - Nested repeats are counted exactly as if they were written out stitch by stitch.
@@ -131,6 +147,12 @@ The first four groups are about carrying out one command on one pattern. The con
 - A command on one piece leaves the other pieces and the stitches as they were.
 - Every suggestion makes the steps fit as far as the broken one, in every size. A size that was right has just the same stitches to work. That any suggestion is found is only tested.
 
+**Sizes**
+- A new size stands just before or after the one that's named, and has that size's counts, stitch by stitch, in every piece.
+- Adding or dropping a size leaves the other sizes in their order, each with its own counts. During a repair, that goes for the steps being repaired and, unless the repair ends, for those that `cancel` goes back to.
+- Neither starts a repair or changes which piece is current. A finished piece stays finished unless its repair ends, and a pattern that printed before is still ready to print.
+- Those are about a command that's accepted. Which ones are refused, and what becomes of a note's lists, are only tested.
+
 **Finishing and printing**
 - A piece can be finished exactly when it has steps, needs no repair, and no size has stitches set aside.
 - `print` succeeds exactly when there are pieces, any size that it names exists, and every piece is finished, needs no repair, and fits in every size with nothing left aside.
@@ -139,7 +161,7 @@ The first four groups are about carrying out one command on one pattern. The con
 **Notes**
 - A note is accepted only if its braces are matched and not nested, and each list has one entry or one for each size, none of them empty. That every such note is accepted is only tested.
 - An accepted note's text for one size has just that size's entry in place of each list, without the spaces around it, and is otherwise as typed. That each knitter's instructions get the text for her size is only tested.
-- A saved note that breaks those rules is given whole, as it stands.
+- A saved note that breaks those rules is given whole, as it stands. That it stays whole after the sizes change is only tested.
 
 **Strict files**
 - `strict` is never refused. Once a line after it has been refused, no later line of that connection is carried out. The `BYE`'s words and line number, that the replies arrive, and that nothing else stops a file are only tested.
@@ -159,7 +181,7 @@ The first four groups are about carrying out one command on one pattern. The con
 - Reading commands and the notation, the replies' wording, that names ignore case, and that a stitch's counts can't change while a row uses it.
 - That `finish` marks the piece as finished and `cancel` goes back, each leaving the accepted steps alone. That's proved of a piece, but not of the commands.
 - That suggestions are found, move one count a short way, and come in a sensible order. All but the order is tried on generated pieces, with nested brackets, open repeats, short rows, holders, markers and repeats of steps.
-- The printed text. The test knitter follows it stitch by stitch after generated dialogues, and has to have the sections that it gives. Each size has to match the pattern entered for that size alone, notes included.
+- The printed text. The test knitter follows it stitch by stitch after generated dialogues, and has to have the sections that it gives. Each size has to match the pattern entered for that size alone, notes included. After generated changes of size, each has to be printed as the size that it came from was.
 - That a generated file does the same with `strict` as without it, up to its first `ERR`, and that a generated note is refused or printed as a slow model says.
 - Quotas, the limit on a search for suggestions, the memory that's reserved for a long reply, two connections to one pattern, and that a confirmed change survives a crash or a power failure.
 - That a browser which is sent to the port is turned away at its first line.
@@ -170,7 +192,7 @@ The first four groups are about carrying out one command on one pattern. The con
 |-|-|
 | main, talk, shelf, privacy | The listener, one connection, the saved patterns, and the proof that they stay hidden |
 | protocol, dialogue, reports, reply | Requests, carrying them out, and what's said back |
-| pattern, piece, renumbering, dictionary, quotas | A design, and the rules for changing it |
+| pattern, piece, renumbering, resizing, dictionary, quotas | A design, and the rules for changing it |
 | notation, reading, writing, notes | Steps as data and as text, and the lists in a note |
 | counting, markers, needles, knitting | Checking a repeat, its markers, a row and a piece |
 | by_hand, one_size, sections, editing, commands | The terms that claims are stated in, and the proof that no stitch crosses a marker |
