@@ -1,5 +1,5 @@
 // Rewrites steps for another range of sizes.
-import ./by_hand { after_steps, written_out }
+import ./by_hand { after_steps, all_written_out, written_out }
 import ./editing { has_proper_repeats }
 import ./notation { Motif, Numbers, Part, Repeat, Row, Run, Step }
 import ./notes
@@ -61,7 +61,16 @@ fn resized_motif(motif: Motif, sources: Sources) -> Motif {
   claim every size, source in sources { written_out(result, size) == written_out(motif, source) }
 
   :group(runs) = motif else return motif
-  :group(runs.map(run => resized_run(run, sources)))
+  new = runs.map(run => resized_run(run, sources))
+
+  // The runs match one by one, so the whole groups do.
+  prove every size, source in sources {
+    all_written_out(runs, source) == all_written_out(new, size)
+  } by {
+    one_size.runs_are_alike(runs, source, new, size)
+  }
+
+  :group(new)
 }
 
 fn picked(numbers: Numbers, sources: Sources) -> Numbers { sources.map(size => numbers[size]) }
