@@ -125,7 +125,7 @@ Finished pieces stay finished, so a pattern that printed before prints straight 
 | `help`, `quit` | Lists the commands, or ends the dialogue. |
 
 ## What's proved
-The proofs begin once a line has been read, and end before a reply is put into words, apart from a note's text. They take each stitch's counts as given, and cover only commands that don't panic. src/by_hand.stet says what it means for steps to fit.
+The proofs cover what the server does with a line that it has understood. Understanding what you typed is only tested, and so is the text of replies and printed instructions, including their numbers, except where this list says otherwise. The proofs take each stitch's counts as given, and cover only commands that don't panic. src/by_hand.stet says what it means for steps to fit.
 
 The first five groups are about carrying out one command on one pattern. The connection may still turn that command away, if the pattern was changed elsewhere, the server is full or a daily quota is spent. That it saves a change before confirming it is only tested.
 
@@ -141,27 +141,28 @@ The first five groups are about carrying out one command on one pattern. The con
 - The sections that are worked out for a size are its live stitches between each marker and the next, from edge to edge. That `status` and each printed line show those of the right size and row is only tested.
 
 **Edits**
-- A new step, `change`, `insert`, `delete`, `fix` and `pick` make the edit that was asked for. After `insert` or `delete`, a repeat covers the same rows, apart from the one that came or went.
-- Such an edit of the current piece is refused only if there's no such step, a repeat would cover something that it can't or nothing at all, it's a plain new step during a repair, or a quota's check fails. That those checks count correctly is only tested, as is the refusal of a `fix` or a `pick` with nothing to act on.
+- A new step, `change`, `insert`, `delete` and `fix` make the edit that was asked for. After `insert` or `delete`, a repeat covers the same rows, apart from the one that came or went.
+- `pick N` works out the suggestions afresh, and takes the Nth. It isn't proved to be the one that you were shown, and after a change of sizes it may not be (see REVIEWS.md). So use `status` to see them again first.
+- An edit of the current piece is refused only if there's no such step, it would leave a repeat with no rows or with steps that can't be repeated, it's a plain new step during a repair, or it's over a quota. Counting for the quotas is only tested, as is the refusal of a `fix` or a `pick` with nothing to act on.
 - An edit enters repair mode exactly when a step doesn't fit. The mismatch is found at the first such step, in just the sizes that are wrong there.
 - A command on one piece leaves the other pieces and the stitches as they were.
 - Every suggestion makes the steps fit as far as the broken one, in every size. A size that was right has just the same stitches to work. That any suggestion is found is only tested.
 
 **Sizes**
 - A new size stands just before or after the one that's named, and has that size's counts, stitch by stitch, in every piece.
-- Adding or dropping a size leaves the other sizes in their order, each with its own counts. During a repair, that goes for the steps being repaired and, unless the repair ends, for those that `cancel` goes back to.
-- Neither starts a repair or changes which piece is current. A finished piece stays finished unless its repair ends, and a pattern that printed before is still ready to print.
-- Those are about a command that's accepted. Which ones are refused, and what becomes of a note's lists, are only tested.
+- Adding or dropping a size leaves the other sizes in their order, each with its own counts. During a repair, that goes both for the edited steps and for the version that `cancel` goes back to. But if dropping a size ends the repair, the edited steps replace that version in every size.
+- Neither command starts a repair or changes which piece is current. A finished piece stays finished unless its repair ends, and a pattern that printed before is still ready to print.
+- Which of these commands are refused is only tested. So is what becomes of notes, including each size's lengths in braces.
 
 **Finishing and printing**
 - A piece can be finished exactly when it has steps, needs no repair, and no size has stitches set aside.
 - `print` succeeds exactly when there are pieces, any size that it names exists, and every piece is finished, needs no repair, and fits in every size with nothing left aside.
-- A bracketed repeat that's simplified for one size still has just that size's stitches, in order. The rest of the printed text, apart from notes, is only tested.
+- A bracketed repeat that's simplified for one size still has just that size's stitches, in order. That each knitter's instructions are made from her own size is only tested.
 
 **Notes**
 - A note is accepted only if its braces are matched and not nested, and each list has one entry or one for each size, none of them empty. That every such note is accepted is only tested.
-- An accepted note's text for one size has just that size's entry in place of each list, without the spaces around it, and is otherwise as typed. That each knitter's instructions get the text for her size is only tested.
-- A saved note that breaks those rules is given whole, as it stands. That it stays whole after the sizes change is only tested.
+- An accepted note's text for one size has just that size's entry in place of each list, without the spaces around it, and is otherwise as typed.
+- A saved note that breaks those rules is given whole, as it stands.
 
 **Strict files**
 - `strict` is never refused. Once a line after it has been refused, no later line of that connection is carried out. The `BYE`'s words and line number, that the replies arrive, and that nothing else stops a file are only tested.
@@ -170,7 +171,7 @@ The first five groups are about carrying out one command on one pattern. The con
 - No change to the store can save a piece that's checked in the wrong number of sizes, has an accepted row that doesn't fit, or is finished with stitches set aside. The proof starts from an empty store, so it doesn't cover files that were written in any other way.
 - Whatever a stranger opens, reads, saves, creates or erases with her keys, my pattern is left alone, and her answers and refusals don't depend on it or on whether it exists. A stranger is anyone whose keys have a different SHA-256 from mine. The key that's hashed is all that was typed, and a new one is 16 random bytes.
 - That proof is about the table in src/shelf.stet. The compiler checks that a connection reaches the table only through five short functions, which are only tested. It says nothing of timing, a full disk or memory, or the daily quotas that people at one address share.
-- Whatever instructions a save adds have just been taken from a daily quota. Counting them, and that the quota is that address's own, are only tested.
+- A pattern can't gain instructions unless they're taken from a quota. Counting them, the daily limit, and that the quota is that address's own are only tested.
 
 ## What's checked as it runs
 - Every printing knits its pieces afresh, in every size, and so doesn't rely on what was saved.
