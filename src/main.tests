@@ -382,6 +382,121 @@ test "help names add size and drop size" {
   })
 }
 
+// ## Repairs that she hasn't seen
+
+const unseen = "ERR You haven't been shown a repair since the pattern was opened or its sizes "
+  + "changed. Use status first."
+
+// Leaves the rib in repair, and returns the pattern's key.
+fn start_rib(connection: Str) -> Text {
+  key = send(connection, "new S/M/L Hat").last_bytes(32)
+  expect send(connection, "piece Brim\ncast on 19/20/22\nrow k2, [k2, p2] to last 2, k2")
+    .contains("  pick 1: change 2 row k1/2/4, [k2, p2] to last 2 sts, k2\n")
+  key
+}
+
+// The number and the words of each suggestion in a reply, as in ("1", "change 2 row k8").
+fn offers_in(reply: Str) -> List<(Str, Str)> {
+  reply.lines().filter_map(line => {
+    (number, change) = (try line.strip_prefix("  pick ")).cut_text(": ")
+    (number, try change)
+  })
+}
+
+test "after a change of sizes, pick waits until she has seen the new suggestions" {
+  (line, sizes, row) = each(
+    ("drop size M", "S/L", "row k1/4, [k2, p2] to last 2 sts, k2"),
+    ("add size XL after L", "S/M/L/XL", "row k1/2/4/4, [k2, p2] to last 2 sts, k2"),
+  )
+  with_server(() => {
+    _ = start_rib("ann")
+    expect send("ann", line) == "OK The sizes are {sizes}."
+    for _ in 0..2 { expect send("ann", "pick 1") == unseen }
+    expect send("ann", "list").contains("  2. row k2, [k2, p2] to last 2 sts, k2\n")
+    expect send("ann", "pick 1") == unseen
+
+    repair = send("ann", "status")
+    (number, _) = offers_in(repair).first_where(offer => offer.1 == "change 2 {row}")
+      else panic("the suggestion that she saw still fits")
+    expect send("ann", "pick {number}").starts_with("OK Brim, 2 steps")
+    expect send("ann", "list").contains("  2. {row}\n")
+  })
+}
+
+test "a change of sizes that's refused leaves the suggestions standing" {
+  with_server(() => {
+    _ = start_rib("ann")
+    expect send("ann", each("drop size Q", "add size M after S")).starts_with("ERR ")
+    expect send("ann", "pick 1") == "OK Brim, 2 steps: 19/20/22 sts live."
+    expect send("ann", "list").contains("  2. row k1/2/4, [k2, p2] to last 2 sts, k2\n")
+  })
+}
+
+// Dropping M moves the repair from step 2 to step 3.
+fn move_repair(connection: Str) {
+  _ = send(connection, "new S/M/L Hat\npiece Brim\ncast on 20/24/28")
+  _ = send(connection, "row [k2, p2] to end\nrow p20/24/28")
+  expect send(connection, "change 1 cast on 24/26/28").contains("REPAIR Step 2 ")
+  expect send(connection, "drop size M") == "OK The sizes are S/L."
+}
+
+test "after a change of sizes, fix waits until she has seen which step doesn't fit" {
+  with_server(() => {
+    move_repair("ann")
+    expect send("ann", "fix row [k1, p1] to end") == unseen
+    expect send("ann", "list").contains("  2. row [k2, p2] to end\n  3. row p20/28\n")
+    expect send("ann", "status").contains("REPAIR Step 3 ")
+    expect send("ann", "fix row p to end") == "OK Brim, 3 steps: 24/28 sts live."
+  })
+}
+
+test "an edit that names its step needn't wait, and nor need cancel" {
+  (lines, reply) = each(
+    ("change 3 row p to end", "OK Brim, 3 steps: 24/28 sts live."),
+    ("insert 3 row bo4/0, k to end", "OK Brim, 4 steps: 20/28 sts live."),
+    ("delete 3", "OK Brim, 2 steps: 24/28 sts live."),
+    ("cancel", "OK Brim, 3 steps: 20/28 sts live."),
+    ("change 3 row p1\nfix row p to end", "OK Brim, 3 steps: 24/28 sts live."),
+  )
+  with_server(() => {
+    move_repair("ann")
+    expect send("ann", lines).ends_with(reply)
+  })
+}
+
+test "after open, each connection has to be shown the repair for itself" {
+  with_server(() => {
+    key = start_rib("desk")
+    fix = "fix row k2, [k2, p2] to last 3, k3"
+    expect send("laptop", "open {key}\n{fix}").ends_with(unseen)
+    _ = send("laptop", "status")
+    expect send("laptop", fix).contains("REPAIR Step 2 ")
+    expect send("desk", "open {key}\npick 1").ends_with(unseen)
+
+    repair = send("desk", "piece Brim")
+    (at, step) = offers_in(repair)[0].1.trim_prefix("change ").cut(' ')
+    expect send("desk", "pick 1").starts_with("OK Brim, 2 steps")
+    expect send("desk", "list").contains("  {at}. {step else panic("a change has a step")}\n")
+  })
+}
+
+test "the same goes after a restart" {
+  with_server(() => {
+    key = start_rib("ann")
+    power_loss()
+    start([])
+    expect send("again", "open {key}\npick 1").ends_with(unseen)
+    expect send("again", "status\npick 1").ends_with("OK Brim, 2 steps: 19/20/22 sts live.")
+  })
+}
+
+test "a new pattern has no repair to be shown" {
+  with_server(() => {
+    _ = send("ann", "open {start_rib("ann")}\nnew S Cowl\npiece Body")
+    expect send("ann", "fix row k1") == "ERR There's nothing to repair."
+  })
+}
+
 // ## Strict files
 
 const strict_reply = "OK From here on, a refused line closes the connection."
