@@ -497,6 +497,81 @@ test "a new pattern has no repair to be shown" {
   })
 }
 
+// Besides `commands`, these are the ways to start a repair or to move one.
+const repair_lines: List<Text> = [
+  "open KEY",
+  "change 1 cast on 24/26/28",
+  "change 1 cast on 23",
+  "drop size S",
+  "drop size M",
+  "add size XS before S",
+]
+
+const answers: List<Text> = ["pick 1", "pick 2", "pick 3", "fix row p to end"]
+
+// Any line, which one of `answers` may follow.
+data Remark { is_on_laptop: Bool, line: u8, then: u8? }
+type Remarks = List<Remark> where it.size <= 8
+
+// The current piece's name and its steps, as someone else finds them.
+fn current_steps(key: Str) -> (Text, List<Text>) {
+  listing = send("onlooker", "open {key}\nlist")
+  name = listing.cut_text("OK That's ").1 else return ("", [])
+  steps = listing.lines().filter_map(line => line.cut_text(". ").1.map(step => "{step}"))
+  (name.cut(',').0, steps)
+}
+
+// The number of the step that a pick or a fix is for, and its new text, going only by a reply.
+fn edit_meant(repair: Str, line: Str) -> (Int, Text)? {
+  if line.strip_prefix("fix ") is some(step) {
+    broken = try repair.cut_text("REPAIR Step ").1
+    return (try broken.cut(' ').0.to_int(), step)
+  }
+
+  offer = try repair.cut_text("  {line}: change ").1
+  (number, step) = offer.lines()[0].cut(' ')
+  (try number.to_int(), try step)
+}
+
+test "whatever happens in between, pick and fix make just the edit that she was last shown" (
+  remarks: Remarks,
+) {
+  set_time_limit(120s)
+  known = repair_lines + repair_lines + commands
+  with_server(() => {
+    key = start_rib("desk")
+    _ = send("laptop", "open {key}\npiece Crown\ncast on 20/24/28\nrow [k2, p2] to end")
+    var last_shown = Map<Text, Text>(), just_shown: Text? = none
+    last_shown["laptop"] = send("laptop", "row p20/24/28\nchange 1 cast on 24/26/28")
+    last_shown["desk"] = send("desk", "open {key}\nstatus")
+    for remark in remarks {
+      desk: Text = if remark.is_on_laptop { "laptop" } else { "desk" }
+      var lines: List<Text> = [known[Int(remark.line) % known.size].replace("KEY", key)]
+      if remark.then is some(choice) { lines.push(answers[Int(choice) % answers.size]) }
+      for line in lines {
+        (name, before) = current_steps(key)
+        reply = send(desk, line)
+        if line.starts_with("pick ") or line.starts_with("fix ") {
+          meant = edit_meant(last_shown[desk], line)
+          var expected = copy before
+          if reply.starts_with("ERR ") {
+            expect meant is none or just_shown != desk
+          } else {
+            expect last_shown[desk].contains(" of {name} doesn't fit.")
+            (number, step) = meant else panic("she was never offered that")
+            expected[number - 1] = step
+          }
+
+          expect current_steps(key) == (name, expected)
+        }
+
+        just_shown = if reply.contains("\nREPAIR ") { desk } else { none }
+        if just_shown is not none { last_shown[desk] = reply }
+      }
+    }
+  })
+}
+
 // ## Strict files
 
 const strict_reply = "OK From here on, a refused line closes the connection."
