@@ -18,6 +18,7 @@
 11. The sections printed for a knitter are the ones that she has on her needles.
 12. A new size starts with exactly the counts of the size that it was copied from.
 13. Adding or dropping a size changes no other size's counts.
+14. `pick` makes only the edit that I was last shown under that number, and `fix` replaces only the step that I was last told doesn't fit.
 
 ## Other rules
 - A piece may be finished with live stitches, and the instructions say how many remain.
@@ -28,6 +29,7 @@
 - A note that was saved before braces had a meaning, and that breaks those rules, is printed whole as it stands. That's the one exception to rule 9, and it doesn't stop its pattern from being opened, edited or finished. Adding or dropping a size leaves it whole, even if its lists would then have the right number of entries.
 - In a note's list that has an entry for each size, a new size gets a copy of the named size's entry, and a dropped size's is taken out. A list of one entry stays as it is.
 - Repair mode shows only the first step that doesn't fit. Until every step fits, plain new steps are refused, though `change`, `insert` and `delete` work, and `cancel` drops all of those edits. Other pieces can be worked on meanwhile, and a repair survives a lost connection.
+- After an `open`, `add size` or `drop size` that gets OK, `pick` and `fix` get an ERR that tells her to use `status`, until that connection gets a REPAIR reply or starts a new pattern. They get that ERR even if nothing needs a repair.
 - A suggestion moves one count by up to 50, and never to 0. That count is in the broken step, the latest repeat or the latest cast-on, with up to three suggestions for each. Later steps may then need repairs of their own. A huge row or piece may get fewer suggestions, or none.
 - A count inside brackets that's the same in all sizes is never suggested to differ by size.
 - Editing a finished piece makes it unfinished. Adding or dropping a size isn't an edit.

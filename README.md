@@ -109,6 +109,8 @@ Markers have no names, and "the marker" is the first one on the left needle. The
 
 Finished pieces stay finished, so a pattern that printed before prints straight afterwards. If a piece is in repair and you drop the last size that doesn't fit, the repair ends. Its edits are accepted, and as after any edit, that piece has to be finished again.
 
+A change of sizes can move a repair to another step, or renumber its suggestions. So after one, as after `open`, `pick` and `fix` are refused until you've been shown the repair again. `status` shows it, and so does any other `REPAIR` reply.
+
 ## Other commands
 | Command | Meaning |
 |-|-|
@@ -127,7 +129,7 @@ Finished pieces stay finished, so a pattern that printed before prints straight 
 ## What's proved
 The proofs cover what the server does with a line that it has understood. Understanding what you typed is only tested, and so is the text of replies and printed instructions, including their numbers, except where this list says otherwise. The proofs take each stitch's counts as given, and cover only commands that don't panic. src/by_hand.stet says what it means for steps to fit.
 
-The first five groups are about carrying out one command on one pattern. The connection may still turn that command away, if the pattern was changed elsewhere, the server is full or a daily quota is spent. That it saves a change before confirming it is only tested.
+The first five groups are about carrying out one command on one pattern. The connection may still turn that command away, if the pattern was changed elsewhere, you haven't seen the repair that it answers, the server is full or a daily quota is spent. That it saves a change before confirming it is only tested.
 
 **Rows**
 - Nested repeats are counted exactly as if they were written out stitch by stitch.
@@ -142,7 +144,7 @@ The first five groups are about carrying out one command on one pattern. The con
 
 **Edits**
 - A new step, `change`, `insert`, `delete` and `fix` make the edit that was asked for. After `insert` or `delete`, a repeat covers the same rows, apart from the one that came or went.
-- `pick N` works out the suggestions afresh, and takes the Nth. It isn't proved to be the one that you were shown, and after a change of sizes it may not be (see REVIEWS.md). So use `status` to see them again first.
+- `pick N` works out the suggestions afresh, and takes the Nth. Apart from a change of sizes, a command that starts or alters the current piece's repair, or turns to a piece in repair, gets `REPAIR`. That `pick` and `fix` wait after a change of sizes or an `open`, and so make just the edit that you were shown, is only tested.
 - An edit of the current piece is refused only if there's no such step, it would leave a repeat with no rows or with steps that can't be repeated, it's a plain new step during a repair, or it's over a quota. Counting for the quotas is only tested, as is the refusal of a `fix` or a `pick` with nothing to act on.
 - An edit enters repair mode exactly when a step doesn't fit. The mismatch is found at the first such step, in just the sizes that are wrong there.
 - A command on one piece leaves the other pieces and the stitches as they were.

@@ -1,7 +1,7 @@
 // Carries out a command on a pattern. Nothing here waits or saves.
 import ./commands {
-  asked_edit, is_altered, is_ready_to_print, is_size_added, is_size_dropped, may_alter, may_finish,
-  spares_the_rest,
+  asked_edit, current_piece, is_altered, is_ready_to_print, is_size_added, is_size_dropped,
+  may_alter, may_finish, spares_the_rest,
 }
 import ./dictionary { Definition }
 import ./instructions
@@ -32,6 +32,17 @@ pub fn run(edit pattern: Pattern, command: Command) -> Reply {
           and not is_over_quota()
           and not Pattern.check_quotas failed _)
       and (if succeeds { is_altered(wanted, old pattern, pattern) })
+  }
+
+  // **No unseen repairs.** Only a change of sizes can start or alter the current piece's repair, or
+  // turn to another, with a reply that isn't REPAIR.
+  claim if succeeds
+      and (old pattern).is_sound()
+      and result.status is not :repair
+      and not command.changes_sizes()
+      and current_piece(pattern) is some(now)
+      and now.draft is not none {
+    current_piece(old pattern) == now
   }
 
   // **Sizes.** A new size has the counts of the one that it's copied from, and no other size's

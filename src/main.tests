@@ -767,11 +767,23 @@ type Turns = List<Turn> where it.size <= 40
 
 const first_lines: List<Text> = ["piece Crown", "piece Brim", "cast on 8/10"]
 
-// Starts a hat, and returns its key and the same hat in memory.
-fn start_with_model(connection: Str) -> (Text, Pattern) {
-  var model = Pattern("Hat", ["S", "M"])
+// A hat in memory, and whether its designer has to be shown a repair before she can answer one.
+type Model { hat: Pattern, must_look: Bool = false }
+
+fn Model.reply_to(edit self, line: Str) -> Text {
+  verb = line.cut(' ').0
+  if @must_look and verb is "pick" | "fix" { return unseen }
+  reply = say(edit @hat, line)
+  if reply.starts_with("OK The sizes are ") { @must_look = true }
+  if reply.contains("\nREPAIR ") { @must_look = false }
+  reply
+}
+
+// Starts a hat, and returns its key and its model.
+fn start_with_model(connection: Str) -> (Text, Model) {
+  var model = Model { hat: Pattern("Hat", ["S", "M"]) }
   key = start_hat(connection)
-  for line in first_lines { expect send(connection, line) == say(edit model, line) }
+  for line in first_lines { expect send(connection, line) == model.reply_to(line) }
   (key, model)
 }
 
@@ -782,7 +794,7 @@ fn check_turns(turns: [Turn]) {
       match turn {
         :says(designer, command) => {
           line = commands[Int(command) % commands.size]
-          expect send(designer.name, line) == say(edit hats[Int(designer)].1, line)
+          expect send(designer.name, line) == hats[Int(designer)].1.reply_to(line)
         }
         :starts_again(designer) => {
           expect send(designer.name, "erase {hats[Int(designer)].0}") == "OK Erased."
@@ -792,9 +804,11 @@ fn check_turns(turns: [Turn]) {
           power_loss()
           start([])
           for designer in Designer.all {
+            hats[Int(designer)].1.must_look = true
             (key, model) = hats[Int(designer)]
             scenarios.close(designer.name)
-            expect send(designer.name, "open {key}") == reports.overview(model).text().trim_end()
+            expect send(designer.name, "open {key}")
+              == reports.overview(model.hat).text().trim_end()
           }
         }
       }
@@ -808,9 +822,10 @@ test "a designer's replies are as if she were alone, and the power never failed"
 }
 
 test "each command's change is on disk by the time that it's answered" {
+  // Command 0 turns to the brim, and shows any repair there, so that `pick` and `fix` can act.
   var turns = List<Turn>()
   for command in 0..commands.size {
-    turns += [:says(:ann, 0), :power_loss, :says(:ann, u8(command)), :power_loss]
+    turns += [:says(:ann, 0), :power_loss, :says(:ann, 0), :says(:ann, u8(command)), :power_loss]
   }
 
   check_turns(turns)

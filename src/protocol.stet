@@ -66,6 +66,8 @@ pub type Command =
   | finish
   | print(size: Text?)
 
+pub fn Command.changes_sizes(self) -> Bool { self is :add_size(_, _, _) | :drop_size(_) }
+
 // Where a new size goes, beside the one that it's copied from.
 pub type Side = before | after
 

@@ -32,7 +32,13 @@ pub const options: listener.Options = listener.Options {
 
 const wrong_key = Reply { status: :bye, message: "No pattern has that key." }
 
-type Session { address: u64, handle: Handle? = none, is_strict: Bool = false }
+type Session {
+  address: u64,
+  handle: Handle? = none,
+  is_strict: Bool = false,
+  // Whether a repair may differ from the last one that this connection was shown.
+  may_have_unseen_repair: Bool = false,
+}
 
 pub fn handle_connection(edit connection: listener.Connection) {
   // These are the ways to the shelf that privacy.stet covers.
@@ -132,12 +138,14 @@ fn Session.create(edit self, title: Str, sizes: List<Text>) -> Reply {
 
   key = codec.hex(Random.bytes(16))
   @handle = shelf.create(key, title, sizes)
+  @may_have_unseen_repair = false
   Reply { message: "Started {title}. To come back to it: open {key}" }
 }
 
 fn Session.open(edit self, key: Str) -> Reply {
   handle = shelf.open(key) else return wrong_key
   @handle = handle
+  @may_have_unseen_repair = true
   handle.read(reports.overview)
 }
 
@@ -149,6 +157,12 @@ fn Session.run(
   edit handle = @handle else fail Refusal("First start a pattern with new, or open one.")
   connection.reserve_memory(handle.read(pattern => memory_needed(pattern, command)))
   before = handle.read(pattern => Frozen.of(pattern))
+  if @may_have_unseen_repair and command is :alter(:pick(_) | :fix(_)) {
+    fail Refusal(
+      "You haven't been shown a repair since the pattern was opened or its sizes changed. "
+        + "Use status first."
+    )
+  }
 
   // Checking a large piece takes a while, so it's done outside the store's change and off this
   // core.
@@ -161,13 +175,17 @@ fn Session.run(
 
   (reply, changed) = outcome
     else return Reply { status: :bye, message: "The server couldn't get to that." }
-  update = changed else return reply
-  growth = update.growth()
-  if growth > 0 and not rate.spend(new_instructions, "{@address}", growth) {
-    return Reply { status: :bye, message: "This address has added too many instructions today." }
+  if changed is some(update) {
+    growth = update.growth()
+    if growth > 0 and not rate.spend(new_instructions, "{@address}", growth) {
+      return Reply { status: :bye, message: "This address has added too many instructions today." }
+    }
+
+    handle.save(update)
   }
 
-  handle.save(update)
+  if command.changes_sizes() { @may_have_unseen_repair = true }
+  if reply.status is :repair { @may_have_unseen_repair = false }
   reply
 }
 

@@ -34,6 +34,7 @@ wait "$pid" || true
 
 launch
 say "open $key" 'OK Hat, in sizes S/M.'
+say 'status' 'REPAIR *'
 say 'pick 1' 'OK Brim, 2 steps: 80/88 sts live.'
 kill -TERM "$pid"
 wait "$pid"
