@@ -130,6 +130,19 @@ def most_in_a_day():
     Designer("127.0.0.2").say("cast on 8")
 
 
+def grown_notes_in_a_day():
+    """A note that grows to 3,746 bytes counts as 19, so ten of these patterns take 142,500."""
+    for number in range(11):
+        ann = Designer(sizes="S/M")
+        for _ in range(750):
+            ann.say("note {a/" + "x" * 196 + "}")
+        for size in range(18 if number < 10 else 9):
+            ann.say(f"add size n{size} after M")
+
+    ann.say("add size n9 after M", "BYE This address has added too many instructions today.")
+    Designer().say(f"open {ann.key}", "OK Blanket, in sizes S/M/n8/n7/n6/n5/n4/n3/n2/n1/n0.")
+
+
 def strict_file(rows_behind):
     """Closing with her lines unread would reset the connection, and lose the replies."""
     file = "strict\nnew S Scarf\npiece Panel\n" + "help\n" * 20 + "row m1z\n"
@@ -147,7 +160,7 @@ def strict_files():
 
 
 command = [os.environ["PROGRAM"], "--listen", f"127.0.0.1:{PORT}"]
-for scenario in [many_at_once, longest_notes, most_in_a_day, strict_files]:
+for scenario in [many_at_once, longest_notes, most_in_a_day, grown_notes_in_a_day, strict_files]:
     # README.md says that 512 MB is enough to print the largest pattern.
     limits = {"STET_MEMORY": "512M"} if scenario is longest_notes else {}
     with subprocess.Popen(command, stdout=subprocess.PIPE, env=os.environ | limits) as server:
