@@ -2,7 +2,6 @@
 
 ## Open questions
 - Should a note's 200 bytes be for each size? `add size` copies an entry into each of a note's lists, and isn't refused if that takes the note past 200. Such a note prints, but has to be shortened or split when it's retyped to grade it.
-- Should such notes count for more in an address's daily quota? They're one instruction each, but can grow to about 3,800 bytes. So one address can now store about 570 MB in a day, where its notes came to 30 MB at most.
 
 ## Rules that must always hold
 1. Every full row that was accepted uses exactly the stitches available, in every size.
@@ -19,6 +18,7 @@
 12. A new size starts with exactly the counts of the size that it was copied from.
 13. Adding or dropping a size changes no other size's counts.
 14. `pick` makes only the edit that I was last shown under that number, and `fix` replaces only the step that I was last told doesn't fit.
+15. However my notes grow, what I store is counted in my daily quota.
 
 ## Other rules
 - A piece may be finished with live stitches, and the instructions say how many remain.
@@ -54,3 +54,4 @@
 - A pattern has at most 20 sizes, 50 pieces, 500 stitches in its dictionary, 5,000 steps and 30,000 instructions. One size of a piece has at most 100,000 live stitches, 50 holders, 20 markers at once, and 300,000 instructions with its rows repeated. A step, a stitch, a pair of brackets, or placing, slipping or removing a marker counts as one instruction, and any hold or a resume as ten.
 - A line has at most 8,192 bytes and 16 levels of brackets. A name has 40 bytes (a stitch's 24), and a title, note or meaning has 200, as typed. Added sizes may take a note past that.
 - In any 24 hours, an address may start 200 patterns and add 150,000 instructions to patterns. Deleting earns none back. Beyond that, a line that would add more isn't saved and closes the connection, while other commands still work. A restart clears these counts.
+- Toward those 150,000, a note counts as one instruction for each 200 bytes that it has begun, whether it was typed or grew, so an `add size` can pass the quota. Toward a pattern's own limits, it counts as one. For both, a piece in repair counts as the larger of its two versions.

@@ -173,7 +173,7 @@ The first five groups are about carrying out one command on one pattern. The con
 - No change to the store can save a piece that's checked in the wrong number of sizes, has an accepted row that doesn't fit, or is finished with stitches set aside. The proof starts from an empty store, so it doesn't cover files that were written in any other way.
 - Whatever a stranger opens, reads, saves, creates or erases with her keys, my pattern is left alone, and her answers and refusals don't depend on it or on whether it exists. A stranger is anyone whose keys have a different SHA-256 from mine. The key that's hashed is all that was typed, and a new one is 16 random bytes.
 - That proof is about the table in src/shelf.stet. The compiler checks that a connection reaches the table only through five short functions, which are only tested. It says nothing of timing, a full disk or memory, or the daily quotas that people at one address share.
-- A pattern can't gain instructions unless they're taken from a quota. Counting them, the daily limit, and that the quota is that address's own are only tested.
+- A pattern can't gain instructions unless they're taken from a quota. Counting them, which takes in the length of each note, the daily limit, and that the quota is that address's own are only tested.
 
 ## What's checked as it runs
 - Every printing knits its pieces afresh, in every size, and so doesn't rely on what was saved.

@@ -274,8 +274,10 @@ test "a size isn't added if the notes that it lengthens would pass the day's quo
 
     expect send("ann", "add size S4 before S\nlist") == quota_spent
     expect send("again", "open {key}").ends_with("OK Hat, in sizes S1/S2/S3/S/M/XL/L.")
-    expect send("again", "drop size XL").starts_with("OK ")
-    expect send("again", "add size XL after M") == quota_spent
+
+    // Going down to 206 bytes earns nothing back.
+    expect send("again", "drop size XL\ndrop size L").count("OK ") == 2
+    expect send("again", "add size L after M") == quota_spent
   })
 }
 

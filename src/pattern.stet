@@ -1,10 +1,10 @@
 // One design, in all of its sizes.
 import server/store
 import ./dictionary { Definition, Dictionary }
-import ./notation { stitch_names }
+import ./notation { Step, stitch_names }
 import ./piece { Piece }
 import ./protocol { check_sizes, max_prose_size, Side }
-import ./quotas { max_pieces, max_steps, max_written, written }
+import ./quotas { charged, max_pieces, max_steps, max_written, written }
 import ./reply { Refusal }
 import ./resizing { Sources }
 
@@ -107,8 +107,13 @@ pub fn Pattern.check_quotas(self) {
   }
 }
 
-pub fn Pattern.instruction_count(self) -> Int {
-  @pieces.sum(piece => max(piece.accepted.sum(written), piece.steps().sum(written)))
+pub fn Pattern.instruction_count(self) -> Int { @total(written) }
+
+// What it counts as toward a daily quota, where a long note is several instructions.
+pub fn Pattern.charged_count(self) -> Int { @total(charged) }
+
+fn Pattern.total(self, count: fn(Step) -> Int) -> Int {
+  @pieces.sum(piece => max(piece.accepted.sum(count), piece.steps().sum(count)))
 }
 
 // The bytes in its title, names, meanings and notes.

@@ -6,6 +6,8 @@ pub const max_steps = 5_000     // in a pattern
 pub const max_written = 30_000  // in a pattern
 pub const max_worked = 300_000  // in one size of a piece
 
+const note_bytes_per_instruction = 200  // toward an address's daily quota
+
 // Counts instructions as they're written: one for the step, and one for each stitch, pair of
 // brackets or action on a marker. A hold or a resume counts as ten, since it searches the holders.
 pub fn written(step: Step) -> Int {
@@ -15,6 +17,15 @@ pub fn written(step: Step) -> Int {
   count += row.parts.count(part => part is :marker(_))
   step.each_motif(_ => { count += 1 })
   count
+}
+
+// What a step counts as toward an address's daily quota, which has to cover a note's length too.
+pub fn charged(step: Step) -> Int {
+  if step is :note(text) | :whole_note(text) {
+    text.size.ceil_div(note_bytes_per_instruction)
+  } else {
+    written(step)
+  }
 }
 
 // Counts each step's instructions, where a repeat has those of its rows for every pass.

@@ -49,8 +49,8 @@ pub fn Update.new(before: Frozen<Pattern>, take after: Pattern) -> Update {
   Update { before, after }
 }
 
-// How many instructions the pattern gains, which is negative if it loses some.
-pub fn Update.growth(self) -> Int { @after.instruction_count() - @before.instruction_count() }
+// How many instructions the pattern gains, as a daily quota counts them. It's negative for a loss.
+pub fn Update.growth(self) -> Int { @after.charged_count() - @before.charged_count() }
 
 // ## What a connection can do
 // Each of these only passes its inputs to a method of State. privacy.stet's proof covers those
