@@ -385,6 +385,28 @@ test "sizes that were added and dropped are there under the same key after a res
   })
 }
 
+test "a long note can be graded for a new size, and prints the same after a restart" {
+  with_server(() => {
+    key = send("ann", "new XS/S/M/L/XL/2X/3X/4X Tunic").last_bytes(32)
+    note = `note Work in stockinette until the piece measures {30/30.5/31/32/33/34.5/35.5/37} cm / `
+      + `{11.75/12/12.25/12.5/13/13.5/14/14.5} in from the cast-on edge, or to desired length, `
+      + "ending with a wrong-side row."
+    graded = note.replace("37}", "37/38}").replace("14.5}", "14.5/15}")
+    for line in ["piece Back", "cast on 20", note, "add size 5X after 4X", "change 2 {graded}"] {
+      expect send("ann", line).starts_with("OK ")
+    }
+
+    _ = send("ann", "finish")
+    printed = ["5X", "4X"].map(size => send("ann", "print {size}"))
+    expect printed[0].contains("measures 38 cm / 15 in from")
+    expect printed[1].contains("measures 37 cm / 14.5 in from")
+    power_loss()
+    start([])
+    _ = send("again", "open {key}")
+    expect ["5X", "4X"].map(size => send("again", "print {size}")) == printed
+  })
+}
+
 test "a size can't be added or dropped with no pattern open" {
   with_server(() => {
     for line in ["drop size S", "add size L after M"] {

@@ -45,11 +45,30 @@ test "a note with a bad list is refused, however it's entered" {
   expect say(edit vest, `fix note {1/2/3}`) == "OK Back, 4 steps: 10 sts live."
 }
 
-test "the limit on a note counts it as typed" {
+const too_long = "ERR The note is longer than 200 bytes."
+
+test "each size may have 200 bytes of a note, with the braces and the spaces around its entry" {
+  var hat = Pattern("Hat", ["S", "M"])
+  hat.turn_to("Brim")
+  (letters, ending) = each(
+    (200, ""),
+    (198, "é"),
+    (197, `{a/b}`),
+    (196, `{a/bc}`),
+    (196, `{a/ b}`),
+    (196, `{a /b}`),
+    (196, `{ab}`),
+    (192, `{a/bcd}{efg/h}`),
+  )
+  expect say(edit hat, "note {"x".repeat(letters)}{ending}").starts_with("OK")
+  expect say(edit hat, "note {"x".repeat(letters + 1)}{ending}") == too_long
+}
+
+test "a note that's missing, or has a bad list, isn't refused for its length" {
   var vest = pattern_of([])
-  expect say(edit vest, "note \{{" ".repeat(193)}1/2/3}").starts_with("OK")
-  expect say(edit vest, "note \{{" ".repeat(194)}1/2/3}")
-    == "ERR The note is longer than 200 bytes."
+  entry = "x".repeat(150)
+  expect say(edit vest, "note") == "ERR The note is missing."
+  expect say(edit vest, "note \{{entry}/{entry}}").ends_with(" is 2 entries, for 3 sizes.")
 }
 
 test "a pattern in one size takes lists of one entry" {
