@@ -191,3 +191,49 @@ test "in another range of sizes, any note reads for each as it did for its sourc
     }
   }
 }
+
+// ## Notes near the limit
+
+type Length = Int where 1 <= it <= 40
+data Entry { letters: Length, is_spaced: Bool }
+type Stretch = words(Length) | for_all(Entry) | for_each([Entry; 3])
+type Stretches = List<Stretch> where it.size <= 4
+type Longest = Int where 199 <= it <= 202
+data SizeChange { is_added: Bool, named: u8 }
+type SizeChanges = List<SizeChange> where it.size <= 17
+
+fn Entry.text(self) -> Text {
+  if @is_spaced { " {"e".repeat(@letters)} " } else { "e".repeat(@letters) }
+}
+
+// The note as it's typed for just these sizes.
+fn typed_for(stretches: [Stretch], sizes: [Int]) -> Text {
+  texts = stretches.map(stretch => match stretch {
+    :words(length) => "w".repeat(length)
+    :for_all(entry) => "\{{entry.text()}}"
+    :for_each(entries) => "\{{sizes.map(size => entries[size].text()).join("/")}}"
+  })
+
+  texts.join("")
+}
+
+test "a note is accepted if no size has over 200 bytes, and can be retyped however sizes change" (
+  stretches: Stretches,
+  longest: Longest,
+  changes: SizeChanges,
+) {
+  unpadded = [0, 1, 2].map(size => typed_for(stretches, [size]).size).max() else panic("no sizes")
+  note = "p".repeat(longest - unpadded) + typed_for(stretches, [0, 1, 2])
+  var vest = pattern_of([])
+  accepted = "OK Back, 1 step: 0 sts live."
+  expect say(edit vest, "note {note}") == if longest <= 200 { accepted } else { too_long }
+  if longest > 200 { return }
+
+  for turn, change in changes {
+    named = vest.sizes[Int(change.named) % vest.sizes.size]
+    line = if change.is_added { "add size N{turn} after {named}" } else { "drop size {named}" }
+    _ = say(edit vest, line)
+    listed = say(edit vest, "list").lines()[0].trim_prefix("  1. ")
+    expect say(edit vest, "change 1 {listed}") == accepted
+  }
+}
