@@ -1,7 +1,7 @@
 # Notes
 
 ## Open questions
-- Should a note's 200 bytes be for each size? `add size` copies an entry into each of a note's lists, and isn't refused if that takes the note past 200. Such a note prints, but has to be shortened or split when it's retyped to grade it.
+None.
 
 ## Rules that must always hold
 1. Every full row that was accepted uses exactly the stitches available, in every size.
@@ -19,6 +19,7 @@
 13. Adding or dropping a size changes no other size's counts.
 14. `pick` makes only the edit that I was last shown under that number, and `fix` replaces only the step that I was last told doesn't fit.
 15. However my notes grow, what I store is counted in my daily quota.
+16. Adding a size never makes a note too long to retype.
 
 ## Other rules
 - A piece may be finished with live stitches, and the instructions say how many remain.
@@ -52,6 +53,7 @@
 - Once one connection changes a pattern, any other has to `open` it again.
 - The connection closes after a wrong key, an unknown command or a line that isn't clean UTF-8 text before a pattern is open, an overlong line, a failed save, or an hour of silence.
 - A pattern has at most 20 sizes, 50 pieces, 500 stitches in its dictionary, 5,000 steps and 30,000 instructions. One size of a piece has at most 100,000 live stitches, 50 holders, 20 markers at once, and 300,000 instructions with its rows repeated. A step, a stitch, a pair of brackets, or placing, slipping or removing a marker counts as one instruction, and any hold or a resume as ten.
-- A line has at most 8,192 bytes and 16 levels of brackets. A name has 40 bytes (a stitch's 24), and a title, note or meaning has 200, as typed. Added sizes may take a note past that.
+- A line has at most 8,192 bytes and 16 levels of brackets. A name has 40 bytes (a stitch's 24), and a title or meaning has 200.
+- A note has at most 200 bytes for each size. That's the note as typed, with only that size's entry left inside each pair of braces, so the braces count, and so do any spaces around the entry. A note with a bad list is refused for that, whatever its length.
 - In any 24 hours, an address may start 200 patterns and add 150,000 instructions to patterns. Deleting earns none back. Beyond that, a line that would add more isn't saved and closes the connection, while other commands still work. A restart clears these counts.
 - Toward those 150,000, a note counts as one instruction for each 200 bytes that it has begun, whether it was typed or grew, so an `add size` can pass the quota. Toward a pattern's own limits, it counts as one. For both, a piece in repair counts as the larger of its two versions.

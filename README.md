@@ -56,7 +56,7 @@ A piece is a numbered list of steps, and each of these lines adds one. Wherever 
 | `row …`, `round …` | A full row, which has to use exactly the stitches available. |
 | `short …` | A short row. It turns early, and the next row goes back to the edge. |
 | `repeat steps 2-3 4/5/6 times` | Works those rows that many more times. |
-| `note Work until {30/32.5/35} cm` | Text for the knitter. Braces hold one entry for each size, or one for all, and she sees only her own. Anything outside braces, such as `1/2 inch`, is printed as it stands. |
+| `note Work until {30/32.5/35} cm` | Text for the knitter. Braces hold one entry for each size, or one for all, and she sees only her own. Anything outside braces, such as `1/2 inch`, is printed as it stands. A note can have 200 bytes for each size, not counting the other sizes' entries. |
 
 A row's instructions are separated by commas.
 
@@ -162,7 +162,7 @@ The first five groups are about carrying out one command on one pattern. The con
 - A bracketed repeat that's simplified for one size still has just that size's stitches, in order. That each knitter's instructions are made from her own size is only tested.
 
 **Notes**
-- A note is accepted only if its braces are matched and not nested, and each list has one entry or one for each size, none of them empty. That every such note is accepted is only tested.
+- A note is accepted only if its braces are matched and not nested, and each list has one entry or one for each size, none of them empty. That every such note is accepted unless some size has over 200 bytes of it, and that it can be retyped after a change of sizes, is only tested.
 - An accepted note's text for one size has just that size's entry in place of each list, without the spaces around it, and is otherwise as typed.
 - A saved note that breaks those rules is given whole, as it stands.
 

@@ -1,12 +1,32 @@
 // A note's lists in braces, as in `Work until {30/32.5/35} cm`. A note is kept as it was typed.
 import unicode
+import ./protocol { max_prose_size }
 import ./reply { Refusal }
 
 // Part of a note: text outside braces, or a list's entries with any spaces that are around them.
 type Span = plain(Str) | list(List<Str>)
 
-// Refuses a note whose braces break the rules.
-pub fn check_lists(note: Str, size_count: Size) { _ = read_spans(note, size_count) }
+// Refuses a note whose braces break the rules, or that's too long in some size.
+pub fn check_note(note: Str, size_count: Size) {
+  spans = read_spans(note, size_count)
+  for size in 0..size_count {
+    if spans.sum(span => span.bytes_in(size)) > max_prose_size {
+      fail Refusal("The note is longer than {max_prose_size} bytes.")
+    }
+  }
+}
+
+// As it was typed, with just this size's entry left between the braces.
+fn Span.bytes_in(self, size: Size) -> Int {
+  match self {
+    :plain(words) => words.size
+    :list(entries) => entry_for(entries, size).size + `{}`.size
+  }
+}
+
+fn entry_for(entries: [Str], size: Size) -> Str {
+  entries[if entries.size == 1 { 0 } else { size }]
+}
 
 // The note as it's printed for one size.
 pub fn in_size(note: Str, size: Size, size_count: Size) -> Text {
@@ -20,7 +40,7 @@ pub fn in_size(note: Str, size: Size, size_count: Size) -> Text {
   for span in spans {
     text.add(match span {
       :plain(words) => words
-      :list(entries) => unicode.trim(entries[if entries.size == 1 { 0 } else { size }])
+      :list(entries) => unicode.trim(entry_for(entries, size))
     })
   }
 

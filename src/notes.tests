@@ -163,7 +163,7 @@ test "any note is refused or printed just as the model says" (choices: Choices) 
   note = choices.map(choice => fragments[Int(choice) % fragments.size]).join("")
   for size_count in 1..=3 {
     var is_accepted = true
-    check_lists(note, size_count) catch _ { is_accepted = false }
+    check_note(note, size_count) catch _ { is_accepted = false }
     for size in 0..size_count {
       expected = model(note, size, size_count)
       expect is_accepted == (expected is not none)

@@ -119,8 +119,8 @@ fn Pattern.total(self, count: fn(Step) -> Int) -> Int {
 // The bytes in its title, names, meanings and notes.
 pub fn Pattern.prose_size(self) -> Int { @prose_size_by(note => note.size) }
 
-// The most of those that one size prints. A note grows as sizes are added, but no size gets more of
-// it than was typed.
+// The most of those that one size prints. A long note has every size's entries, and each size's
+// share of it is limited.
 pub fn Pattern.printed_prose_size(self) -> Int {
   @prose_size_by(note => min(note.size, max_prose_size))
 }

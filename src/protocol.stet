@@ -186,7 +186,7 @@ pub fn check_sizes(sizes: [Text]) {
 
 pub fn name(text: Str, what: Str) -> Text { bounded(text, what, max_name_size) }
 
-pub fn prose(text: Str, what: Str) -> Text { bounded(text, what, max_prose_size) }
+fn prose(text: Str, what: Str) -> Text { bounded(text, what, max_prose_size) }
 
 fn bounded(text: Str, what: Str, max_size: Int) -> Text {
   if text.is_empty() { fail Refusal("The {what} is missing.") }

@@ -17,9 +17,9 @@ pub fn read_step(line: Str, stitches: Dictionary, size_count: Size) -> Step {
 
   (verb, rest) = protocol.first_word(line)
   if verb.equals_no_case_ascii("note") {
-    note = protocol.prose(rest, "note")
-    notes.check_lists(note, size_count)
-    return :note(note)
+    if rest.is_empty() { fail Refusal("The note is missing.") }
+    notes.check_note(rest, size_count)
+    return :note(rest)
   }
 
   lower = line.lower_ascii()

@@ -81,7 +81,7 @@ def most_markers():
 
 
 def longest_notes():
-    """Every note grows to 19 times the length that it was typed in, and still prints."""
+    """Every note grows to 19 times the length that it was typed in, and still prints and is graded."""
     ann = Designer(sizes="s0/s1")
     entry = "x" * 196
     for _ in range(5000):
@@ -91,6 +91,9 @@ def longest_notes():
         ann.say(f"add size s{size} after s0")
     ann.say("list")
     assert ann.say("print").count(f"  {entry}\n") == 5000 * 19
+    graded = "/".join(["z" * 198] * 20)
+    ann.say("change 1 note {" + graded + "}")
+    ann.say("change 2 note {" + graded + "z}", "ERR The note is longer than 200 bytes.")
     ann.say("drop size s0")
 
 
