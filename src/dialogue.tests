@@ -26,6 +26,25 @@ test "a mismatch names each size that's wrong, until it's fixed" {
   expect say(edit vest, "fix row k1") == "ERR There's nothing to repair."
 }
 
+test "a repeat that increases or decreases is offered another count for its last 1" {
+  (repeat, live) = each(("[yo, k2tog]", "21/25/29"), ("[kfb, k1]", "30/36/42"))
+  var shawl = pattern_of(["piece Edge", "cast on 21/25/29"])
+  expect say(edit shawl, "row k1, {repeat} to last 1, k2")
+    .contains("  pick 1: change 2 row k1, {repeat} to last 2 sts, k2\n")
+  expect say(edit shawl, "pick 1") == "OK Edge, 2 steps: {live} sts live."
+}
+
+test "so is one that stops 1 before a marker" {
+  var cowl = Pattern("Cowl", ["S", "M"])
+  for line in ["piece Body", "cast on 14/16", "round k10/12, place marker, k4"] {
+    _ = say(edit cowl, line)
+  }
+
+  rest = "before marker, k2, slip marker, k to end"
+  expect say(edit cowl, "round [yo, k2tog] to 1 {rest}")
+    .contains(": change 3 round [yo, k2tog] to 2 sts {rest}\n")
+}
+
 test "a repeat that runs out says on which pass" {
   var vest = pattern_of(["cast on 8/10/12", "row ssk, k to last 2, k2tog"])
   expect say(edit vest, "repeat step 2 3 times")

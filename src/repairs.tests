@@ -48,6 +48,17 @@ test "the count before a marker can be repaired" {
   expect suggested(lines) == ["3. round k to 2 sts before marker, k2tog, slip marker, k to end"]
 }
 
+test "a hold of one stitch can be repaired" {
+  expect suggested(["cast on 12", "row k to last 2, hold 1 as tab"])
+    == ["2. row k to last 1 st, hold 1 as tab", "2. row k to last 2 sts, hold 2 as tab"]
+}
+
+test "a lone increase or decrease is left as it is" {
+  shaping = each("k2tog", "[k2tog] once")
+  expect suggested(["cast on 12", "row k8, {shaping}"])
+    == ["2. row k10, {shaping}", "1. cast on 10"]
+}
+
 expect suggested(["cast on 10", "row k60"]) == ["2. row k10", "1. cast on 60"]
 expect suggested(["cast on 10", "row k61"]) == []
 expect suggested(["cast on 10", "row resume arm"]) == []
