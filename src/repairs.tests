@@ -184,28 +184,51 @@ fn check_suggestion(steps: [Step], found: Suggestion, template: Str) {
     }
   }
 
-  text_before = template.split('#').list()[..place + 1].join("")
-  if text_before.count("[") > text_before.count("]") and Set.of(was[place]).size == 1 {
+  if is_in_brackets(template, place) and Set.of(was[place]).size == 1 {
     expect Set.of(now[place]).size == 1
   }
 }
 
-// Whether some count that differs by size has a value from 1 to 6 that fits, in each wrong size.
-fn has_easy_repair(steps: [Step], at: Size, template: Str) -> Bool {
-  counts = counts_of(steps[at])
-  for place, count in counts {
-    if Set.of(count).size == 1 { continue }
-    var wrong_sizes = [0, 1, 2].filter(size => not can_knit(steps, size)), tried = copy counts
-    for number in 1..=6 {
-      tried[place] = [number]
-      repaired = replaced(steps, at, filled(template, tried))
-      wrong_sizes.retain(size => not can_knit(repaired, size))
-    }
+// Whether a suggestion has to be looked for in this count, going by the words around it.
+fn must_be_tried(template: Str, place: Size, count: Numbers) -> Bool {
+  if Set.of(count).size > 1 { return true }
+  if is_in_brackets(template, place) { return false }  // Its sizes may need different numbers.
+  texts = template.split('#').list()
+  (before, after) = (texts[place], texts[place + 1])
+  is_to_end = count[0] == 0 and (before.ends_with(" to last ") or before.ends_with(" to "))
 
-    if wrong_sizes.is_empty() { return true }
+  // In these rows, "times" only follows an increase, a decrease or brackets that have one.
+  is_shaping = before.ends_with("bo") or after.starts_with(" times")
+  is_lone_shaping = count[0] == 1 and is_shaping and not template.starts_with("repeat")
+  not is_to_end and not is_lone_shaping
+}
+
+fn is_in_brackets(template: Str, place: Size) -> Bool {
+  text_before = template.split('#').list()[..place + 1].join("")
+  text_before.count("[") > text_before.count("]")
+}
+
+// Whether this count has a nearby value from 1 to 6 that fits, in each wrong size.
+fn has_easy_repair(steps: [Step], at: Size, template: Str, place: Size) -> Bool {
+  counts = counts_of(steps[at])
+  var wrong_sizes = [0, 1, 2].filter(size => not can_knit(steps, size)), tried = copy counts
+  for number in 1..=6 {
+    tried[place] = [number]
+    repaired = replaced(steps, at, filled(template, tried))
+    wrong_sizes.retain(size => counts[place][size] - number > 50 or not can_knit(repaired, size))
   }
 
-  false
+  wrong_sizes.is_empty()
+}
+
+// Unless the step has all three of its suggestions, each count with an easy repair has one.
+fn check_none_missed(steps: [Step], at: Size, template: Str, offered: [Suggestion]) {
+  if offered.size == 3 { return }
+  for place, count in counts_of(steps[at]) {
+    if must_be_tried(template, place, count) and has_easy_repair(steps, at, template, place) {
+      expect offered.any(found => counts_of(found.step)[place] != count)
+    }
+  }
 }
 
 test "for any kind of step, a suggestion fits and spares the right sizes, and an easy one is found" (
@@ -237,9 +260,9 @@ test "for any kind of step, a suggestion fits and spares the right sizes, and an
       is_suspect = at == earlier.size
         or earlier.find_last_where(step => step is :repeat(_)) == at
         or earlier.find_last_where(step => step is :cast_on(_)) == at
-      count = suggestions.count(found => found.at == at)
-      expect count <= if is_suspect { 3 } else { 0 }
-      if is_suspect and count == 0 { expect not has_easy_repair(steps, at, templates[at]) }
+      offered = suggestions.filter(found => found.at == at)
+      expect offered.size <= if is_suspect { 3 } else { 0 }
+      if is_suspect { check_none_missed(steps, at, templates[at], offered) }
     }
 
     if suggestions.first() is some(best) {
