@@ -32,6 +32,7 @@ None.
 - Repair mode shows only the first step that doesn't fit. Until every step fits, plain new steps are refused, though `change`, `insert` and `delete` work, and `cancel` drops all of those edits. Other pieces can be worked on meanwhile, and a repair survives a lost connection.
 - After an `open`, `add size` or `drop size` that gets OK, `pick` and `fix` get an ERR that tells her to use `status`, until that connection gets a REPAIR reply or starts a new pattern. They get that ERR even if nothing needs a repair.
 - A suggestion moves one count by up to 50, and never to 0. That count is in the broken step, the latest repeat or the latest cast-on, with up to three suggestions for each. Later steps may then need repairs of their own. A huge row or piece may get fewer suggestions, or none.
+- An increase or a decrease that every size works just once is never suggested to be worked more often, and nor are brackets that have one.
 - A count inside brackets that's the same in all sizes is never suggested to differ by size.
 - Editing a finished piece makes it unfinished. Adding or dropping a size isn't an edit.
 - A size can be added or dropped during a repair. That applies to the steps being repaired and to those that `cancel` goes back to, and the reply is the usual OK.

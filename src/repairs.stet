@@ -148,7 +148,7 @@ fn Search.candidates(edit self, slot: Slot) -> List<Candidate> {
   before = @numbers_at(slot.route)
 
   // A lone increase or decrease has no count to get wrong.
-  if slot.is_shaping and before.all(number => number == 1) and @steps[@at] is :row(_) { return [] }
+  if slot.is_run and slot.is_shaping and before.all(number => number == 1) { return [] }
   var found = List<Candidate>()
   for after in @nearest_numbers(slot.route, before) {
     was_uniform = is_uniform(before)

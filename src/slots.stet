@@ -7,7 +7,11 @@ import ./one_size { are_alike, runs_are_alike }
 // the way in. It's empty for a cast-on or a repeat.
 pub type Route = List<Size>
 
-pub data Slot { route: Route, is_shaping: Bool }
+pub data Slot {
+  route: Route,
+  is_shaping: Bool,
+  is_run: Bool = false,  // It says how many times a stitch or a pair of brackets is worked.
+}
 
 pub fn Slot.is_in_brackets(self) -> Bool { @route.size > 1 }
 
@@ -28,7 +32,7 @@ fn add_part_slots(edit slots: List<Slot>, part: Part, route: Route) {
   match part {
     :run(run) => {
       is_shaping = add_motif_slots(edit slots, run.motif, route)
-      slots.push(Slot { route, is_shaping })
+      slots.push(Slot { route, is_shaping, is_run: true })
     }
     :fill(motif, leave) | :fill_to_marker(motif, leave) => {
       is_shaping = add_motif_slots(edit slots, motif, route)
@@ -48,7 +52,7 @@ fn add_motif_slots(edit slots: List<Slot>, motif: Motif, outer: Route) -> Bool {
       for at, run in runs {
         route = outer + [at]
         is_shaping = add_motif_slots(edit slots, run.motif, route)
-        slots.push(Slot { route, is_shaping })
+        slots.push(Slot { route, is_shaping, is_run: true })
         has_shaping = has_shaping or is_shaping
       }
 
