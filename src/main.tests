@@ -794,6 +794,26 @@ test "a strict file does just what a plain one does, up to its first ERR" (
   })
 }
 
+// ## A byte order mark
+
+const mark = "\u{feff}"
+
+test "a file may begin with a byte order mark, and that's still line 1" {
+  with_server(() => {
+    replies = send_file("ann", ["{mark}strict", "new S/M Hat", "cast on 10"])
+    expect replies[0] == strict_reply and replies[1].starts_with("OK Started Hat.")
+    expect replies[2..] == ["BYE Line 3: First name a piece, as in: piece Back"]
+    expect send_file("bea", ["{mark}# a comment", "quit"]) == ["BYE Happy knitting."]
+  })
+}
+
+test "anywhere else, a mark isn't ignored" {
+  start = each("\n{mark}", "# a comment\n{mark}", "{mark}\n{mark}", "{mark}{mark}", " {mark}")
+  with_server(() => {
+    expect send_file("ann", ["{start}strict", "quit"]) == ["BYE That isn't a command. Try help."]
+  })
+}
+
 // ## Two designers
 
 // There's one of each command here.
