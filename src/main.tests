@@ -814,6 +814,33 @@ test "anywhere else, a mark isn't ignored" {
   })
 }
 
+type Cut = Int where 0 <= it <= 3
+
+test "with a mark in front, however it arrives, any file gets the replies that it would without" (
+  choices: Choices,
+  cut: Cut,
+  is_crlf: Bool,
+) {
+  set_time_limit(120s)
+  known = other_lines + ["status", mark, "#".repeat(8_192), "#".repeat(8_193)]
+  lines = choices.map(choice => known[Int(choice) % known.size]) + ["quit"]
+  if lines[0] == mark { return }  // The plain file would have a mark too.
+  file = lines.join(if is_crlf { "\r\n" } else { "\n" })
+  with_server(() => {
+    _ = write_bytes("marked", mark.bytes[..cut], 1s)
+    expect send("marked", concat([mark.bytes[cut..], file])) == send("plain", file)
+  })
+}
+
+test "a first line may have 8,192 bytes, with or without a mark" {
+  start = each("", mark)
+  with_server(() => {
+    expect send("ann", "{start}{"#".repeat(8_192)}\nquit") == "BYE Happy knitting."
+    expect send("bea", "{start}{"#".repeat(8_193)}\nquit")
+      == "BYE That line is longer than 8192 bytes."
+  })
+}
+
 // ## Two designers
 
 // There's one of each command here.
