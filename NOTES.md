@@ -26,6 +26,7 @@ None.
 - A row that isn't full is a short row. A `round` straight after one works only the stitches up to the edge, since that's how a knitter gets back to the start of the round.
 - Patterns are saved under a key, and never expire.
 - `strict` gets OK at any time, lasts until its connection closes, and isn't saved. From then on, a line that would get ERR gets `BYE Line N: ` and the same words, where N counts all of the connection's lines from 1. Every earlier reply still arrives, and what it confirmed stays saved. REPAIR doesn't close the connection, and any other BYE keeps its words.
+- One byte order mark at the very start of a connection is ignored. Its line is still line 1, and the mark doesn't count toward that line's length. Anywhere else, it's a character like any other.
 - In a note, braces hold one entry for each size, or one for all, separated by slashes. A size's instructions show its entry without the braces or any spaces around it, and `list` shows the note as typed, apart from the entries of sizes that were added or dropped since. A note is refused if a list has the wrong number of entries or an empty one, or if its braces are nested or unmatched. An entry that's only spaces is empty.
 - A note that was saved before braces had a meaning, and that breaks those rules, is printed whole as it stands. That's the one exception to rule 9, and it doesn't stop its pattern from being opened, edited or finished. Adding or dropping a size leaves it whole, even if its lists would then have the right number of entries.
 - In a note's list that has an entry for each size, a new size gets a copy of the named size's entry, and a dropped size's is taken out. A list of one entry stays as it is.

@@ -15,6 +15,7 @@ import ./reports
 import ./shelf { Handle, Update }
 
 const max_line_size = 8_192
+const byte_order_mark = "\u{feff}"
 
 // Anyone may start a pattern, and every pattern stays in memory, so each address has quotas.
 const new_patterns = rate.Rate { name: "new patterns", n: 200, per: 24h }
@@ -66,7 +67,12 @@ pub fn handle_connection(edit connection: listener.Connection) {
       or every Session.answer(_, _, earlier) returned _ { not is_strict_command(earlier) }
 
     connection.mark_idle()  // A shutdown doesn't wait for a connection that is between requests.
-    line = connection.read_line(max_line_size)
+    line = if line_number == 0 {
+      read_first_line(edit connection)
+    } else {
+      connection.read_line(max_line_size)
+    }
+
     line_number += 1
     answer = session.answer(edit connection, line) catch e {
       match e {
@@ -85,6 +91,14 @@ pub fn handle_connection(edit connection: listener.Connection) {
     connection.flush()  // or it would be held back until any lines after it had been saved too
     if reply.status is :bye { return }
   }
+}
+
+// Some editors begin a file with a byte order mark, which is no part of its first line.
+fn read_first_line(edit connection: listener.Connection) -> List<u8> {
+  sent = connection.read_line(byte_order_mark.size + max_line_size)
+  line = sent.strip_prefix(byte_order_mark) else sent
+  if line.size > max_line_size { fail listener.EndReason.too_long }
+  line
 }
 
 spec fn is_strict_command(line: [u8]) -> Bool { protocol.parse(line) returns :strict }
