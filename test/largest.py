@@ -1,34 +1,10 @@
 #!/usr/bin/env python3
 """Runs the largest patterns that the quotas allow, and many designers at once."""
-import os
 import socket
-import subprocess
 import time
 from concurrent.futures import ThreadPoolExecutor
 
-PORT = int(os.environ["PORT"])
-SIZES = "/".join(f"s{i}" for i in range(20))
-slowest = {}
-
-
-class Designer:
-    def __init__(self, address="127.0.0.1", sizes=SIZES):
-        connection = socket.create_connection(("127.0.0.1", PORT), 120, (address, 0))
-        self.stream = connection.makefile("rw")
-        self.stream.readline()
-        self.key = self.say(f"new {sizes} Blanket")[-1].split()[-1]
-        self.say("piece Panel")
-
-    def say(self, line, expected="OK"):
-        began = time.monotonic()
-        print(line, file=self.stream, flush=True)
-        reply = [self.stream.readline()]
-        while reply[-1].startswith(" "):
-            reply.append(self.stream.readline())
-        assert reply[-1].startswith(expected), (line[:80], reply[-1])
-        verb = line.split()[0]
-        slowest[verb] = max(slowest.get(verb, 0), time.monotonic() - began)
-        return reply
+from designers import PORT, Designer, run
 
 
 def most_instructions():
@@ -113,39 +89,6 @@ def many_at_once():
             job.result()
 
 
-def most_in_a_day():
-    """One address may add 150,000 instructions, which is five of the largest patterns."""
-    for _ in range(5):
-        ann = Designer()
-        ann.say("cast on 1")
-        for instructions in [2500] * 11 + [2499]:
-            ann.say("row k1" + ",k0" * (instructions - 2))
-        ann.say("note One too many.", "ERR A pattern can have at most 30000 instructions.")
-
-    # She can still work on what she has, though taking a step out doesn't earn another.
-    ann.say("change 13 row k2" + ",k0" * 2497, "REPAIR")
-    ann.say("pick 1")
-    ann.say("delete 13")
-    ann.say("finish")
-    full = "BYE This address has added too many instructions today."
-    ann.say("insert 2 note Breathe.", full)
-    Designer().say("cast on 8", full)
-    Designer("127.0.0.2").say("cast on 8")
-
-
-def grown_notes_in_a_day():
-    """A note that grows to 3,746 bytes counts as 19, so ten of these patterns take 142,500."""
-    for number in range(11):
-        ann = Designer(sizes="S/M")
-        for _ in range(750):
-            ann.say("note {a/" + "x" * 196 + "}")
-        for size in range(18 if number < 10 else 9):
-            ann.say(f"add size n{size} after M")
-
-    ann.say("add size n9 after M", "BYE This address has added too many instructions today.")
-    Designer().say(f"open {ann.key}", "OK Blanket, in sizes S/M/n8/n7/n6/n5/n4/n3/n2/n1/n0.")
-
-
 def strict_file(rows_behind):
     """Closing with her lines unread would reset the connection, and lose the replies."""
     file = "strict\nnew S Scarf\npiece Panel\n" + "help\n" * 20 + "row m1z\n"
@@ -162,15 +105,6 @@ def strict_files():
         list(pool.map(strict_file, [0, 20_000, 1_000_000]))
 
 
-command = [os.environ["PROGRAM"], "--listen", f"127.0.0.1:{PORT}"]
-for scenario in [many_at_once, longest_notes, most_in_a_day, grown_notes_in_a_day, strict_files]:
-    # README.md says that 512 MB is enough to print the largest pattern.
-    limits = {"STET_MEMORY": "512M"} if scenario is longest_notes else {}
-    with subprocess.Popen(command, stdout=subprocess.PIPE, env=os.environ | limits) as server:
-        try:
-            server.stdout.readline()
-            scenario()
-        finally:
-            server.terminate()
-    assert server.returncode == 0
-print("slowest:", ", ".join(f"{verb} {seconds:.2f} s" for verb, seconds in slowest.items()))
+run(many_at_once)
+run(longest_notes, STET_MEMORY="512M")  # README.md says that's enough to print the largest pattern.
+run(strict_files)
