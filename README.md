@@ -173,7 +173,7 @@ The first five groups are about carrying out one command on one pattern. The con
 - No change to the store can save a piece that's checked in the wrong number of sizes, has an accepted row that doesn't fit, or is finished with stitches set aside. The proof starts from an empty store, so it doesn't cover files that were written in any other way.
 - Whatever a stranger opens, reads, saves, creates or erases with her keys, my pattern is left alone, and her answers and refusals don't depend on it or on whether it exists. A stranger is anyone whose keys have a different SHA-256 from mine. The key that's hashed is all that was typed, and a new one is 16 random bytes.
 - That proof is about the table in src/shelf.stet. The compiler checks that a connection reaches the table only through five short functions, which are only tested. It says nothing of timing, a full disk or memory, or the daily quotas that people at one address share.
-- A pattern can't gain instructions unless they're taken from a quota. Counting them, which takes in the length of each note, the daily limit, and that the quota is that address's own are only tested.
+- A pattern can't gain instructions unless they're taken from a quota. Counting them, a long note as several, is only tested. So are the daily limit, and that the quota is that address's own.
 
 ## What's checked as it runs
 - Every printing knits its pieces afresh, in every size, and so doesn't rely on what was saved.
@@ -184,9 +184,12 @@ The first five groups are about carrying out one command on one pattern. The con
 - Reading commands and the notation, the replies' wording, that names ignore case, and that a stitch's counts can't change while a row uses it.
 - That `finish` marks the piece as finished and `cancel` goes back, each leaving the accepted steps alone. That's proved of a piece, but not of the commands.
 - That suggestions are found, move one count a short way, and come in a sensible order. All but the order is tried on generated pieces, with nested brackets, open repeats, short rows, holders, markers and repeats of steps.
+- That `pick` and `fix` make just the edit that you were last shown, in generated dialogues on two connections.
 - The printed text. The test knitter follows it stitch by stitch after generated dialogues, and has to have the sections that it gives. Each size has to match the pattern entered for that size alone, notes included. After generated changes of size, each has to be printed as the size that it came from was.
 - That a generated file does the same with `strict` as without it, up to its first `ERR`, and that a generated note is refused or printed as a slow model says.
 - Quotas, the limit on a search for suggestions, the memory that's reserved for a long reply, two connections to one pattern, and that a confirmed change survives a crash or a power failure.
+- That generated notes are charged to the daily quota by their length however they grow, and can be retyped after each change of sizes.
+- That a generated file gets the same replies with a byte order mark in front as without.
 - That a browser which is sent to the port is turned away at its first line.
 - That the whole server refuses a key that's nearly right, keeps keys off its disk and out of its log, and answers each of two designers as if she were alone.
 
