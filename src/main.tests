@@ -19,8 +19,28 @@ fn send(connection: Str, lines: [u8]) -> Text {
   reply.bytes().utf8_lossy().trim_prefix(greeting).trim_end()
 }
 
+// Sends a whole file at once, and returns the replies. The server has to close the connection.
+fn send_file(connection: Str, file: [u8]) -> Text {
+  whole = scenarios.write_bytes_until(connection, file, 60s, reply => reply.is_closed())
+  expect whole.is_closed()
+  whole.bytes().utf8_lossy().trim_prefix(greeting)
+}
+
+// Sends these lines as a file, and returns just the last line of each reply.
+fn send_lines(connection: Str, lines: [Str]) -> List<Text> {
+  replies = send_file(connection, "{lines.join("\n")}\n")
+  replies.lines().filter(line => line[0] != ' ').map(line => "{line}")
+}
+
+// The key in a reply to `new`.
+fn key_in(reply: Str) -> Text {
+  key = reply.cut_text(". To come back to it: open ").1 else panic("no pattern was started")
+  expect key.size == 32
+  key
+}
+
 // Starts a pattern, and returns its key.
-fn start_hat(connection: Str) -> Text { send(connection, "new S/M Hat").last_bytes(32) }
+fn start_hat(connection: Str) -> Text { key_in(send(connection, "new S/M Hat")) }
 
 test "a pattern opens by its own key, even after a power failure" {
   with_server(() => {
@@ -195,7 +215,7 @@ test "a designer who sends a file has her key and each reply before the next lin
 
     expect heard.size > 4
     confirmed = heard.size - 3  // That leaves out the greeting, the pattern and the piece.
-    saved = send("again", "open {heard[1].last_bytes(32)}")
+    saved = send("again", "open {key_in(heard[1])}")
     expect saved.contains("Brim, {confirmed} steps")
       or saved.contains("Brim, {confirmed + 1} steps")
   })
@@ -285,8 +305,7 @@ const sweater: [u8] = embed "../examples/sweater.txt"
 
 test "the example sweater is accepted, and printed in nine sizes" {
   with_server(() => {
-    whole = scenarios.write_bytes_until("ann", sweater, 10s, reply => reply.is_closed())
-    replies = whole.bytes().utf8_lossy()
+    replies = send_file("ann", sweater)
     expect sweater.starts_with("strict\n")
     expect not replies.contains("ERR") and not replies.contains("REPAIR")
     expect replies.count("=== Harbour Sweater, size") == 9
@@ -299,8 +318,7 @@ const raglan: [u8] = embed "../examples/raglan.txt"
 
 test "the example raglan is accepted, and printed in nine sizes" {
   with_server(() => {
-    whole = scenarios.write_bytes_until("ann", raglan, 10s, reply => reply.is_closed())
-    replies = whole.bytes().utf8_lossy()
+    replies = send_file("ann", raglan)
     expect not replies.contains("ERR") and not replies.contains("REPAIR")
     expect replies.count("=== Quayside Raglan, size") == 9
     expect replies.contains("another 17 times. (224 sts: 66 | 46 | 66 | 46 | 0)")
@@ -311,7 +329,7 @@ test "the example raglan is accepted, and printed in nine sizes" {
 
 test "a raglan's round is written once, and its sections survive a restart and follow an edit" {
   with_server(() => {
-    key = send("ann", "new S/M/L Raglan").last_bytes(32)
+    key = key_in(send("ann", "new S/M/L Raglan"))
     markers = "k20/22/24, place marker, k10, place marker, k20/22/24, place marker, k10"
     section = "kfb, k to 1 before marker, kfb, slip marker"
     yoke = send(
@@ -354,7 +372,7 @@ test "a raglan's round is written once, and its sections survive a restart and f
 
 test "sizes that were added and dropped are there under the same key after a restart" {
   with_server(() => {
-    key = send("ann", "new S/M/L Mitt").last_bytes(32)
+    key = key_in(send("ann", "new S/M/L Mitt"))
     graded = send(
       "ann",
       """
@@ -387,7 +405,7 @@ test "sizes that were added and dropped are there under the same key after a res
 
 test "a long note can be graded for a new size, and prints the same after a restart" {
   with_server(() => {
-    key = send("ann", "new XS/S/M/L/XL/2X/3X/4X Tunic").last_bytes(32)
+    key = key_in(send("ann", "new XS/S/M/L/XL/2X/3X/4X Tunic"))
     note = `note Work in stockinette until the piece measures {30/30.5/31/32/33/34.5/35.5/37} cm / `
       + `{11.75/12/12.25/12.5/13/13.5/14/14.5} in from the cast-on edge, or to desired length, `
       + "ending with a wrong-side row."
@@ -448,18 +466,25 @@ const unseen = "ERR You haven't been shown a repair since the pattern was opened
 
 // Leaves the rib in repair, and returns the pattern's key.
 fn start_rib(connection: Str) -> Text {
-  key = send(connection, "new S/M/L Hat").last_bytes(32)
+  key = key_in(send(connection, "new S/M/L Hat"))
   expect send(connection, "piece Brim\ncast on 19/20/22\nrow k2, [k2, p2] to last 2, k2")
     .contains("  pick 1: change 2 row k1/2/4, [k2, p2] to last 2 sts, k2\n")
   key
 }
 
-// The number and the words of each suggestion in a reply, as in ("1", "change 2 row k8").
-fn offers_in(reply: Str) -> List<(Str, Str)> {
-  reply.lines().filter_map(line => {
-    (number, change) = (try line.strip_prefix("  pick ")).cut_text(": ")
-    (number, try change)
-  })
+// A step's number, and the words that it's to have.
+data Change { number: Int, step: Text }
+
+// Each suggestion in a reply, under the line that takes it, such as "pick 1".
+fn offers_in(reply: Str) -> Map<Text, Change> {
+  var offers = Map<Text, Change>()
+  for line in reply.lines() {
+    (pick, some(change)) = line.cut_text(": change ") else continue
+    (number, some(step)) = change.cut(' ') else panic("a change has a step")
+    offers[pick.trim()] = Change { number: number.to_int() else panic("steps have numbers"), step }
+  }
+
+  offers
 }
 
 test "after a change of sizes, pick waits until she has seen the new suggestions" {
@@ -474,10 +499,10 @@ test "after a change of sizes, pick waits until she has seen the new suggestions
     expect send("ann", "list").contains("  2. row k2, [k2, p2] to last 2 sts, k2\n")
     expect send("ann", "pick 1") == unseen
 
-    repair = send("ann", "status")
-    (number, _) = offers_in(repair).first_where(offer => offer.1 == "change 2 {row}")
+    offers = offers_in(send("ann", "status"))
+    pick = offers.keys().first_where(pick => offers[pick] == Change { number: 2, step: row })
       else panic("the suggestion that she saw still fits")
-    expect send("ann", "pick {number}").starts_with("OK Brim, 2 steps")
+    expect send("ann", pick).starts_with("OK Brim, 2 steps")
     expect send("ann", "list").contains("  2. {row}\n")
   })
 }
@@ -532,10 +557,9 @@ test "after open, each connection has to be shown the repair for itself" {
     expect send("laptop", fix).contains("REPAIR Step 2 ")
     expect send("desk", "open {key}\npick 1").ends_with(unseen)
 
-    repair = send("desk", "piece Brim")
-    (at, step) = offers_in(repair)[0].1.trim_prefix("change ").cut(' ')
+    offer = offers_in(send("desk", "piece Brim"))["pick 1"]
     expect send("desk", "pick 1").starts_with("OK Brim, 2 steps")
-    expect send("desk", "list").contains("  {at}. {step else panic("a change has a step")}\n")
+    expect send("desk", "list").contains("  {offer.number}. {offer.step}\n")
   })
 }
 
@@ -580,22 +604,19 @@ fn current_steps(key: Str) -> (Text, List<Text>) {
   (name.cut(',').0, steps)
 }
 
-// The number of the step that a pick or a fix is for, and its new text, going only by a reply.
-fn edit_meant(repair: Str, line: Str) -> (Int, Text)? {
-  if line.strip_prefix("fix ") is some(step) {
-    broken = try repair.cut_text("REPAIR Step ").1
-    return (try broken.cut(' ').0.to_int(), step)
-  }
-
-  offer = try repair.cut_text("  {line}: change ").1
-  (number, step) = offer.lines()[0].cut(' ')
-  (try number.to_int(), try step)
+// What she means by a pick or a fix, going only by a reply.
+fn change_meant(repair: Str, line: Str) -> Change? {
+  step = line.strip_prefix("fix ") else return offers_in(repair).get(line)
+  broken = try repair.cut_text("REPAIR Step ").1
+  Change { number: try broken.cut(' ').0.to_int(), step }
 }
 
 test "whatever happens in between, pick and fix make just the edit that she was last shown" (
   remarks: Remarks,
 ) {
   set_time_limit(120s)
+
+  // Few of `commands` start or move a repair, so the lines that do are drawn twice as often.
   known = repair_lines + repair_lines + commands
   with_server(() => {
     key = start_rib("desk")
@@ -611,14 +632,14 @@ test "whatever happens in between, pick and fix make just the edit that she was 
         (name, before) = current_steps(key)
         reply = send(desk, line)
         if line.starts_with("pick ") or line.starts_with("fix ") {
-          meant = edit_meant(last_shown[desk], line)
+          meant = change_meant(last_shown[desk], line)
           var expected = copy before
           if reply.starts_with("ERR ") {
             expect meant is none or just_shown != desk
           } else {
             expect last_shown[desk].contains(" of {name} doesn't fit.")
-            (number, step) = meant else panic("she was never offered that")
-            expected[number - 1] = step
+            change = meant else panic("she was never offered that")
+            expected[change.number - 1] = change.step
           }
 
           expect current_steps(key) == (name, expected)
@@ -634,16 +655,6 @@ test "whatever happens in between, pick and fix make just the edit that she was 
 // ## Strict files
 
 const strict_reply = "OK From here on, a refused line closes the connection."
-
-// Sends all the lines at once, and returns the last line of each reply. The server has to close the
-// connection.
-fn send_file(connection: Str, lines: [Str]) -> List<Text> {
-  file = "{lines.join("\n")}\n"
-  whole = scenarios.write_bytes_until(connection, file, 60s, reply => reply.is_closed())
-  expect whole.is_closed()
-  replies = whole.bytes().utf8_lossy()
-  replies.trim_prefix(greeting).lines().filter(line => line[0] != ' ').map(line => "{line}")
-}
 
 test "a strict file stops at a mistyped row, however much was sent behind it" {
   rows_behind = each(0, 20_000)
@@ -661,8 +672,8 @@ test "a strict file stops at a mistyped row, however much was sent behind it" {
     ]
 
     file.grow_by(rows_behind, "row k to end")
-    replies = send_file("ann", file)
-    key = replies[1].last_bytes(32)
+    replies = send_lines("ann", file)
+    key = key_in(replies[1])
     expect replies == [
       strict_reply,
       "OK Started Try. To come back to it: open {key}",
@@ -680,7 +691,7 @@ test "a strict file stops at a mistyped row, however much was sent behind it" {
 
 test "after a refused piece, a strict file adds nothing to the piece before" {
   with_server(() => {
-    replies = send_file("ann", [
+    replies = send_lines("ann", [
       "strict",
       "new S/M/L Try",
       "piece Back",
@@ -691,7 +702,7 @@ test "after a refused piece, a strict file adds nothing to the piece before" {
       "cast on 20",
     ])
     expect replies[6..] == ["BYE Line 7: The piece's name is longer than 40 bytes."]
-    expect send("again", "open {replies[1].last_bytes(32)}\nstatus")
+    expect send("again", "open {key_in(replies[1])}\nstatus")
       .ends_with("OK Back, 2 steps, finished: 10 sts live.")
     expect send("again", "print").ends_with("OK That's Try in every size.")
   })
@@ -699,7 +710,7 @@ test "after a refused piece, a strict file adds nothing to the piece before" {
 
 test "a strict file goes on into a repair, and stops at a plain step there" {
   with_server(() => {
-    replies = send_file("ann", [
+    replies = send_lines("ann", [
       "new S/M/L Mitt",
       "piece Hand",
       "row m1z",
@@ -714,7 +725,7 @@ test "a strict file goes on into a repair, and stops at a plain step there" {
     expect replies.map(reply => "{reply.cut(' ').0}").join(" ")
       == "OK OK ERR OK OK REPAIR OK REPAIR BYE"
     expect replies[8].starts_with("BYE Line 9: Hand needs a repair first.")
-    expect send("again", "open {replies[0].last_bytes(32)}\nstatus")
+    expect send("again", "open {key_in(replies[0])}\nstatus")
       .contains("REPAIR Step 3 of Hand doesn't fit.")
   })
 }
@@ -728,7 +739,7 @@ test "strict leaves the words of any other BYE alone" {
     ("k".repeat(9_000), "BYE That line is longer than 8192 bytes."),
   )
   with_server(() => {
-    expect send_file("ann", ["STRICT", line, "new S Hat"]) == [strict_reply, bye]
+    expect send_lines("ann", ["STRICT", line, "new S Hat"]) == [strict_reply, bye]
   })
 }
 
@@ -738,7 +749,7 @@ test "strict is for one connection, and stops a file whose pattern was changed o
     expect send("laptop", "open {key}\npiece Brim").ends_with("OK Brim, 0 steps: 0 sts live.")
     expect send("desk", "strict") == strict_reply
     expect send("laptop", "row m1z").starts_with("ERR ")
-    expect send_file("desk", ["piece Crown", "erase {key}"])
+    expect send_lines("desk", ["piece Crown", "erase {key}"])
       == ["BYE Line 3: This pattern was changed on another connection. Open it again."]
     expect send("laptop", "list") == "OK That's Brim, of Brim."
   })
@@ -800,17 +811,17 @@ const mark = "\u{feff}"
 
 test "a file may begin with a byte order mark, and that's still line 1" {
   with_server(() => {
-    replies = send_file("ann", ["{mark}strict", "new S/M Hat", "cast on 10"])
+    replies = send_lines("ann", ["{mark}strict", "new S/M Hat", "cast on 10"])
     expect replies[0] == strict_reply and replies[1].starts_with("OK Started Hat.")
     expect replies[2..] == ["BYE Line 3: First name a piece, as in: piece Back"]
-    expect send_file("bea", ["{mark}# a comment", "quit"]) == ["BYE Happy knitting."]
+    expect send_lines("bea", ["{mark}# a comment", "quit"]) == ["BYE Happy knitting."]
   })
 }
 
 test "anywhere else, a mark isn't ignored" {
   start = each("\n{mark}", "# a comment\n{mark}", "{mark}\n{mark}", "{mark}{mark}", " {mark}")
   with_server(() => {
-    expect send_file("ann", ["{start}strict", "quit"]) == ["BYE That isn't a command. Try help."]
+    expect send_lines("ann", ["{start}strict", "quit"]) == ["BYE That isn't a command. Try help."]
   })
 }
 
