@@ -2,7 +2,7 @@
 // shares no code with the server.
 import ./dictionary
 import ./pattern { Pattern }
-import ./samples { is_ok, pattern_of, say }
+import ./samples { is_ok, pattern_of, say, SizeChange }
 
 type Thing = st | marker
 data WorkedRow { text: Text, is_round: Bool }
@@ -314,7 +314,6 @@ fn check_printing_after(moves: [Move]) {
 
 // ## Generated changes of size
 
-data SizeChange { is_added: Bool, is_before: Bool, named: u8 }
 type SizeChanges = List<SizeChange> where it.size <= 6
 type Moves = List<Move> where it.size <= 12
 
@@ -333,15 +332,17 @@ test "however sizes come and go, each is printed as the one that it came from wa
 
   var sizes = copy vest.sizes
   var printed = sizes.map(name => instructions_in(edit vest, name))
-  for turn, change in changes {
-    at = Int(change.named) % sizes.size
-    if change.is_added or sizes.size == 1 {
-      (side, place) = if change.is_before { ("before", at) } else { ("after", at + 1) }
-      _ = say(edit vest, "add size N{turn} {side} {sizes[at]}")
+  for turn, drawn in changes {
+    // The only size can't be dropped.
+    change = SizeChange { ..drawn, is_added: drawn.is_added or sizes.size == 1 }
+    _ = say(edit vest, change.line(sizes, "N{turn}"))
+    at = change.position(sizes)
+    if change.is_added {
+      place = if change.is_before { at } else { at + 1 }
       sizes.insert(place, "N{turn}")
       printed.insert(place, printed[at])
     } else {
-      _ = say(edit vest, "drop size {sizes.remove(at)}")
+      _ = sizes.remove(at)
       _ = printed.remove(at)
     }
 

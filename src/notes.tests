@@ -1,5 +1,5 @@
 import ./pattern { Pattern }
-import ./samples { pattern_of, say }
+import ./samples { pattern_of, say, SizeChange }
 
 const lengths = `Work until {30/32.5/35} cm or { 11¾ / 12¾ / 13¾ } in, then 1/2 inch in {rib}.`
 
@@ -199,7 +199,6 @@ data Entry { letters: Length, is_spaced: Bool }
 type Stretch = words(Length) | for_all(Entry) | for_each([Entry; 3])
 type Stretches = List<Stretch> where it.size <= 4
 type Longest = Int where 199 <= it <= 202
-data SizeChange { is_added: Bool, named: u8 }
 type SizeChanges = List<SizeChange> where it.size <= 17
 
 fn Entry.text(self) -> Text {
@@ -230,9 +229,7 @@ test "a note is accepted if no size has over 200 bytes, and can be retyped howev
   if longest > 200 { return }
 
   for turn, change in changes {
-    named = vest.sizes[Int(change.named) % vest.sizes.size]
-    line = if change.is_added { "add size N{turn} after {named}" } else { "drop size {named}" }
-    _ = say(edit vest, line)
+    _ = say(edit vest, change.line(vest.sizes, "N{turn}"))
     listed = say(edit vest, "list").lines()[0].trim_prefix("  1. ")
     expect say(edit vest, "change 1 {listed}") == accepted
   }

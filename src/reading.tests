@@ -1,12 +1,11 @@
 import ./counting
 import ./notation { Loops }
+import ./samples { step_of }
 import ./writing
-
-fn read(line: Str) -> Step { read_step(line, dictionary.standard(), 3) }
 
 // The line as the server writes it, or else why it's refused.
 fn echo(line: Str) -> Text {
-  writing.step_text(read(line)) catch e { e.reason }
+  writing.step_text(step_of(line)) catch e { e.reason }
 }
 
 test "a step is written as it was read" {
@@ -27,7 +26,7 @@ test "a step is written as it was read" {
 expect echo("ROW K 2,(P,K2TOG 3)4 / 5 / 6,k7/7/7") == "row k2, [p1, k2tog 3 times] 4/5/6 times, k7"
 
 test "digits are a count only where they aren't part of a stitch's name" {
-  :row(Row { parts: [:run(run)], .. }) = read("row [m1, k2tog, k2/3/12]") else panic("not a run")
+  :row(Row { parts: [:run(run)], .. }) = step_of("row [m1, k2tog, k2/3/12]") else panic("not a run")
   expect counting.motif_loops(run.motif, 2) == Loops { uses: 14, makes: 14 }
 }
 
@@ -88,8 +87,8 @@ test "whatever is accepted reads back the same" (choices: Choices) {
   for choice in choices {
     longer = line + fragments[Int(choice) % fragments.size]
     for candidate in [longer, "row [{longer[4..]}]"] {
-      step = read(candidate) catch _ { continue }
-      expect read(writing.step_text(step)) == step
+      step = step_of(candidate) catch _ { continue }
+      expect step_of(writing.step_text(step)) == step
       if candidate == longer or choice >= 128 { line = candidate }
     }
   }

@@ -40,3 +40,15 @@ pub fn design_of(title: Str, lines: [Str]) -> Pattern {
 
   design
 }
+
+// A change of sizes for a generated test to draw. `named` picks one of whatever sizes there are.
+pub data SizeChange { is_added: Bool, is_before: Bool, named: u8 }
+
+pub fn SizeChange.position(self, sizes: [Text]) -> Size { Int(@named) % sizes.size }
+
+// `new_name` is for a size that's added.
+pub fn SizeChange.line(self, sizes: [Text], new_name: Str) -> Text {
+  named = sizes[@position(sizes)]
+  side = if @is_before { "before" } else { "after" }
+  if @is_added { "add size {new_name} {side} {named}" } else { "drop size {named}" }
+}

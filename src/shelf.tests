@@ -1,6 +1,6 @@
 // The claim that a save is paid for takes `Update.growth` as given, so this checks what it charges.
 import ./notation { Step }
-import ./samples { pattern_of, say }
+import ./samples { pattern_of, say, SizeChange }
 
 type Place = Int where 0 <= it <= 2
 type Length = Int where 1 <= it <= 198
@@ -9,13 +9,12 @@ type Move =
   | note(longest: Place, Length)
   | retype(at: Place, Length)
   | delete(at: Place)
-  | add_size(source: Place)
-  | drop_size(Place)
+  | resize(SizeChange)
   | start_repair
   | cancel
   | piece(Place)
 
-type Moves = List<Move> where it.size <= 30
+type Moves = List<Move> where it.size <= 60
 
 fn Move.line(self, sizes: [Text], turn: Int) -> Text {
   match self {
@@ -27,8 +26,7 @@ fn Move.line(self, sizes: [Text], turn: Int) -> Text {
     :retype(at, length) =>
       "change {at + 1} note \{{List.filled(sizes.size, "y".repeat(length)).join("/")}}"
     :delete(at) => "delete {at + 1}"
-    :add_size(source) => "add size N{turn} after {sizes[source % sizes.size]}"
-    :drop_size(size) => "drop size {sizes[size % sizes.size]}"
+    :resize(change) => change.line(sizes, "N{turn}")
     :start_repair => "insert 1 row k1"
     :cancel => "cancel"
     :piece(number) => "piece {number}"
