@@ -34,7 +34,7 @@ test "a repeat that increases or decreases is offered another count for its last
   expect say(edit shawl, "pick 1") == "OK Edge, 2 steps: {live} sts live."
 }
 
-test "so is one that stops 1 before a marker" {
+test "a repeat that increases or decreases is offered another count for its 1 before a marker" {
   var cowl = Pattern("Cowl", ["S", "M"])
   for line in ["piece Body", "cast on 14/16", "round k10/12, place marker, k4"] {
     _ = say(edit cowl, line)

@@ -270,7 +270,7 @@ test "whatever a designer does, each printed size can be knitted, and is as if s
 }
 
 // Drawn moves seldom get here.
-test "the same goes after a repeat has left a holder in just one size" {
+test "each printed size can be knitted after a repeat has left a holder in just one size" {
   plain = Move { action: :add, shape: :plain, stitch: :k, a: [0, 0, 0], b: [0, 0, 1] }
   check_printing_after([
     Move { ..plain, action: :change(1), shape: :hold },
@@ -428,7 +428,7 @@ test "a row is accepted exactly when the knitter can work it, and leaves the sec
   check_rows(rows)
 }
 
-test "the same goes for rows that double the stitches until there are too many" {
+test "rows that double the stitches are accepted until the knitter has too many" {
   set_time_limit(120s)
   check_rows(List.filled(14, DrawnRow { kind: :row, phrases: [], ending: :kfb }))
 }

@@ -93,7 +93,7 @@ test "a note that was saved with bad braces is printed whole, and doesn't get in
   expect say(edit vest, "finish").count("\n  {note}\n") == 3
 }
 
-test "such a note stays whole when the sizes come to match its list" {
+test "a note that was saved with bad braces stays whole when the sizes come to match its list" {
   note = each(`Use {A/B}`, `Use {A/B/C/D}`, `Use {1/2/3} or {A/B}`, `Use {1/2/3} :-}`)
   var vest = pattern_of(["cast on 10"])
   vest.piece().add(:note(note))
@@ -105,7 +105,7 @@ test "such a note stays whole when the sizes come to match its list" {
   }
 }
 
-test "such a note is still one that a repeat can cover, and that can be retyped" {
+test "a note that was saved with bad braces can be covered by a repeat, and can be retyped" {
   var vest = pattern_of(["cast on 10", "row k10"])
   vest.piece().add(:note(`Use {A/B}`))
   for line in ["row p10", "drop size L", "repeat steps 2-4 twice"] { _ = say(edit vest, line) }

@@ -12,7 +12,7 @@ test "placing, slipping or removing a marker is one instruction" {
   expect written(step_of("row place marker, slip marker, remove marker")) == 4
 }
 
-test "a repeat or a hold to the marker counts as any other does" {
+test "a repeat or a hold to the marker is as many instructions as any other repeat or hold" {
   expect written(step_of("row [k2, p2] to 1 before marker, k to marker")) == 5
   expect written(step_of("row hold to marker as arm")) == 11
 }

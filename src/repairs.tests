@@ -13,7 +13,7 @@ test "the number that differs by size is suspected first" {
     == ["2. row k3, p14/18/22, ssk, k1", "2. row k3/2/5, p14/19/20, ssk, k1", "1. cast on 20/25/26"]
 }
 
-test "it's still suspected first when every size is out by the same amount" {
+test "the number that differs by size is suspected first, even if every size is equally far out" {
   found = suggested(["cast on 24/27/24", "row k1, [p1, yo, ssk] 6/7/6 times, hold 2 as tab"])
   expect found[0] == "2. row k1, [p1, yo, ssk] 7/8/7 times, hold 2 as tab"
 }

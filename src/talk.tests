@@ -96,7 +96,7 @@ test "notes that grew with the sizes reserve the memory that they take" {
   for line in ["list", "finish", "print"] { check_reservation(edit design, line) }
 }
 
-test "they don't reserve so much more that a pattern which printed before is turned away" {
+test "notes that grew with the sizes don't reserve so much that printing is turned away" {
   var design = with_grown_notes()
   _ = say(edit design, "finish")
   expect memory_needed(design, :print(none)) <= 8 * say(edit design, "print").size

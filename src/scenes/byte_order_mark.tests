@@ -16,7 +16,7 @@ test "a file may begin with a byte order mark, and that's still line 1" {
   })
 }
 
-test "anywhere else, a mark isn't ignored" {
+test "a byte order mark isn't ignored anywhere but at the very start" {
   start = each("\n{mark}", "# a comment\n{mark}", "{mark}\n{mark}", "{mark}{mark}", " {mark}")
   with_server(() => {
     expect send_lines("ann", ["{start}strict", "quit"]) == ["BYE That isn't a command. Try help."]
@@ -25,7 +25,7 @@ test "anywhere else, a mark isn't ignored" {
 
 type Cut = Int where 0 <= it <= 3
 
-test "with a mark in front, however it arrives, any file gets the replies that it would without" (
+test "a byte order mark in front of any file changes no reply, however the mark arrives" (
   choices: Choices,
   cut: Cut,
   is_crlf: Bool,
@@ -41,7 +41,7 @@ test "with a mark in front, however it arrives, any file gets the replies that i
   })
 }
 
-test "a first line may have 8,192 bytes, with or without a mark" {
+test "a first line may have 8,192 bytes, with or without a byte order mark" {
   start = each("", mark)
   with_server(() => {
     expect send("ann", "{start}{"#".repeat(8_192)}\nquit") == "BYE Happy knitting."

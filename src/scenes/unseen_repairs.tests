@@ -104,7 +104,7 @@ test "after open, each connection has to be shown the repair for itself" {
   })
 }
 
-test "the same goes after a restart" {
+test "after a restart, pick waits until she has been shown the repair again" {
   with_server(() => {
     key = start_rib("ann")
     power_loss()

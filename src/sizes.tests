@@ -1,4 +1,5 @@
 // Adding and dropping sizes.
+import ./pattern { Pattern }
 import ./samples { design_of, is_ok, pattern_of, say }
 
 fn finished_mitt() -> Pattern {
