@@ -1,4 +1,4 @@
-import ./samples { pattern_of, say }
+import ./samples { is_ok, pattern_of, say }
 
 test "each step is answered with the stitches that are live and set aside" {
   var vest = Pattern("Vest", ["S", "M", "L"])
@@ -24,6 +24,26 @@ test "a mismatch names each size that's wrong, until it's fixed" {
   expect say(edit vest, "row p to end").starts_with("ERR Back needs a repair first.")
   expect say(edit vest, "fix row k8/10/12") == "OK Back, 2 steps: 8/10/12 sts live."
   expect say(edit vest, "fix row k1") == "ERR There's nothing to repair."
+}
+
+test "a mismatch over empty needles, a holder, an endless repeat or too many stitches says so" {
+  var vest = pattern_of([])
+  check_mismatch(edit vest, "row k to end", "has no stitches to work.")
+  for line in ["cast on 20", "row hold 4 as x, k to end"] { expect is_ok(say(edit vest, line)) }
+  mismatches: List<(Str, Str)> = [
+    ("row hold 2 as x, k to end", "needs the holder x, which is already in use."),
+    ("row k18, resume x, k10", "starts with 16 sts, and needs 2 more."),
+    ("row yo to end", "has a repeat that uses no stitches, and so never ends."),
+    ("cast on 99985", "has more than 100000 stitches."),
+  ]
+
+  for (line, problem) in mismatches { check_mismatch(edit vest, line, problem) }
+}
+
+fn check_mismatch(edit design: Pattern, line: Str, problem: Str) {
+  reply = say(edit design, line)
+  expect reply.contains("\n  S: {problem}\n") and reply.contains("\nREPAIR ")
+  expect is_ok(say(edit design, "cancel"))
 }
 
 test "a repeat that increases or decreases is offered another count for its last 1" {
@@ -90,6 +110,16 @@ test "a stitch in use can get a meaning by its name in any case, and keeps its s
     .contains("MB = bobble\n  == Back ==\n  Cast on 1 st.\n  Row 1: MB.")
 }
 
+test "a stitch's bad name is refused with the reason" {
+  (name, reason) = each(
+    ("k3", "A knitter could confuse k3 with k, since digits can be a count."),
+    ("Hold", "Hold already means something in a row."),
+    ("2x", "A stitch's name is up to 24 letters, digits or hyphens, and begins with a letter."),
+  )
+  var vest = Pattern("Vest", ["S", "M", "L"])
+  expect say(edit vest, "stitch {name} uses 1 makes 1") == "ERR {reason}"
+}
+
 test "a row is checked by the counts that the designer last gave a stitch" {
   var vest =
     pattern_of(["stitch star uses 2 makes 1", "stitch star uses 3 makes 5", "cast on 6/9/12"])
@@ -108,6 +138,16 @@ test "an insert that would split a repeat names the repeat by the number that it
   var vest = pattern_of(["cast on 8", "row k8", "row p8", "repeat steps 2-3 twice"])
   expect say(edit vest, each("insert 3 cast on 2", "insert 3 repeat step 2 once"))
     == "ERR Step 4 can't repeat a cast-on or another repeat."
+}
+
+test "a repeat of the wrong steps is refused with the reason, as is deleting a repeat's only row" {
+  var vest = pattern_of(["cast on 8", "row k8", "note Turn."])
+  expect say(edit vest, "repeat steps 2-4 once") == "ERR Step 4 can only repeat steps before it."
+  expect say(edit vest, "repeat steps 2-3 once")
+    == "ERR What step 4 repeats has to begin and end with a row."
+  expect is_ok(say(edit vest, "repeat step 2 once"))
+  expect say(edit vest, "delete 2")
+    == "ERR A repeat has nothing but step 2, so delete that repeat first."
 }
 
 test "a step's number has to exist" {

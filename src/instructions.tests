@@ -53,6 +53,29 @@ test "each size gets its own numbers, row numbers and abbreviations" {
   expect say(edit vest, "print XL") == "ERR The sizes are S/M/L."
 }
 
+test "a cast-on of 0 is left out but a hold of 0 isn't, and a repeated round and row are rows" {
+  var vest = pattern_of([
+    "cast on 8",
+    "cast on 0/2/4",
+    "round hold 0/2/4 as x, k to end",
+    "row resume x, p to end",
+    "repeat steps 3-4 once",
+    "finish",
+  ])
+  expect say(edit vest, "print S") == """
+      === Vest, size S ===
+      k = knit
+      p = purl
+      == Back ==
+      Cast on 8 sts.
+      Round 1: put the next 0 sts on holder x, k to end. (8 sts)
+      Row 2: return the sts on holder x to the left needle, p to end. (8 sts)
+      Rows 3-4: work rows 1-2 once more. (8 sts)
+      This leaves 8 sts on the needle.
+    OK That's Vest in size S.
+    """
+}
+
 test "after a change, nothing is printed until the piece fits and is finished again" {
   var vest = pattern_of(["cast on 8", "row bo8", "finish"])
   original = say(edit vest, "print")

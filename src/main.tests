@@ -120,3 +120,11 @@ test "a shutdown doesn't wait for an idle designer" {
     expect checkpoint().at - since.at < 1000
   })
 }
+
+test "an idle designer is told that the server is stopping" {
+  with_server(() => {
+    _ = send("ann", "new S/M/L Vest")
+    send_sigterm()
+    expect send_file("ann", "") == "BYE The server is stopping.\n"
+  })
+}

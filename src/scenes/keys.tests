@@ -66,3 +66,11 @@ test "each designer has her own stitches, and a stranger has none" {
     expect send("stranger", "stitches") == "ERR First start a pattern with new, or open one."
   })
 }
+
+test "a refused new leaves the last pattern open" {
+  with_server(() => {
+    _ = send("ann", "new S/M/L Vest\npiece Back\ncast on 8")
+    expect send("ann", "new S/s Hat") == "ERR Each size needs a name of its own."
+    expect send("ann", "row k to end") == "OK Back, 2 steps: 8 sts live."
+  })
+}

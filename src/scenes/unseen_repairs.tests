@@ -114,6 +114,24 @@ test "after a restart, pick waits until she has been shown the repair again" {
   })
 }
 
+test "open lists the pieces, and fix then waits for a REPAIR reply, whichever piece it's about" {
+  with_server(() => {
+    key = key_in(send("desk", "new S/M/L Vest"))
+    _ = send("desk", "piece Back\ncast on 8\nfinish\npiece Front\ncast on 8\nrow k9\npiece Hood")
+    expect send("laptop", "open {key}") == """
+        Back, 1 step, finished
+        Front, 2 steps, in repair
+        Hood, 0 steps (current)
+      OK Vest, in sizes S/M/L.
+      """
+    expect send("laptop", "status") == "OK Hood, 0 steps: 0 sts live."
+    expect send("laptop", "fix row k8") == unseen
+    expect send("laptop", "piece Front").contains("\nREPAIR Step 2 of Front ")
+    _ = send("laptop", "piece Hood")
+    expect send("laptop", "fix row k8") == "ERR There's nothing to repair."
+  })
+}
+
 test "a new pattern has no repair to be shown" {
   with_server(() => {
     _ = send("ann", "open {start_rib("ann")}\nnew S Cowl\npiece Body")
