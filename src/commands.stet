@@ -2,9 +2,9 @@
 import ./by_hand { fits, leaves_nothing_aside }
 import ./editing { Edit, is_allowed, skipping }
 import ./notation { Step }
-import ./pattern { Pattern }
+import ./pattern { Pattern, Side }
 import ./piece { has_same_counts, is_edited, keeps_its_stage, Piece }
-import ./protocol { Alteration, Command, Side }
+import ./protocol { Alteration, Command }
 import ./reading { read_step }
 import ./repairs
 

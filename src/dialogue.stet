@@ -7,7 +7,7 @@ import ./dictionary { Definition }
 import ./instructions
 import ./notation { Step }
 import ./pattern { Pattern }
-import ./piece { is_over_quota, Piece, Printable, Unfinished }
+import ./piece { is_over_repeated_rows_limit, Piece, Printable, Unfinished }
 import ./protocol { Alteration, Command }
 import ./reading
 import ./repairs
@@ -23,14 +23,14 @@ pub fn run(edit pattern: Pattern, command: Command) -> Reply {
   // **One piece at a time.** A command leaves alone whatever it isn't about.
   claim if succeeds { spares_the_rest(command, old pattern, pattern) }
 
-  // **Edits.** An edit is made as it was asked for, and only a quota can stop one that's allowed.
+  // **Edits.** An edit is made as it was asked for, and only a limit can stop one that's allowed.
   claim if (old pattern).is_sound()
       and command is :alter(alteration)
       and asked_edit(old pattern, alteration) returns some(wanted) {
     succeeds
         == (may_alter(old pattern, alteration, wanted)
-          and not is_over_quota()
-          and not Pattern.check_quotas failed _)
+          and not is_over_repeated_rows_limit()
+          and not Pattern.check_limits failed _)
       and (if succeeds { is_altered(wanted, old pattern, pattern) })
   }
 
@@ -85,7 +85,7 @@ pub fn run(edit pattern: Pattern, command: Command) -> Reply {
     }
     :piece(name) => {
       pattern.turn_to(name)
-      pattern.check_quotas()
+      pattern.check_limits()
       status(pattern)
     }
     :discard(name) => {
@@ -99,7 +99,7 @@ pub fn run(edit pattern: Pattern, command: Command) -> Reply {
     }
     :alter(alteration) => {
       alter(edit pattern, alteration)
-      pattern.check_quotas()
+      pattern.check_limits()
       status(pattern)
     }
     :finish => {
@@ -149,7 +149,7 @@ fn finish(edit piece: Piece) {
 
 fn alter(edit pattern: Pattern, alteration: Alteration) {
   claim if (old pattern).is_sound() and asked_edit(old pattern, alteration) returns some(wanted) {
-    succeeds == (may_alter(old pattern, alteration, wanted) and not is_over_quota())
+    succeeds == (may_alter(old pattern, alteration, wanted) and not is_over_repeated_rows_limit())
       and (if succeeds { is_altered(wanted, old pattern, pattern) })
   }
 

@@ -1,6 +1,6 @@
 // A note's lists in braces, as in `Work until {30/32.5/35} cm`. A note is kept as it was typed.
 import unicode
-import ./protocol { max_prose_size }
+import ./limits { max_prose_size }
 import ./reply { Refusal }
 
 // Part of a note: text outside braces, or a list's entries with any spaces that are around them.

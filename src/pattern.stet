@@ -1,10 +1,11 @@
 // One design, in all of its sizes.
 import server/store
 import ./dictionary { Definition, Dictionary }
+import ./limits {
+  charged, check_sizes, max_pieces, max_prose_size, max_steps, max_written_instructions,
+}
 import ./notation { Step, stitch_names }
 import ./piece { Piece }
-import ./protocol { check_sizes, max_prose_size, Side }
-import ./quotas { charged, max_pieces, max_steps, max_written, written }
 import ./reply { Refusal }
 import ./resizing { Sources }
 
@@ -29,6 +30,9 @@ pub fn Pattern.new(title: Str, sizes: List<Text>) -> Pattern {
 
   Pattern { title, sizes, stitches: dictionary.standard() }
 }
+
+// Where a new size goes, beside the one that it's copied from.
+pub type Side = before | after
 
 pub fn Pattern.add_size(edit self, name: Str, side: Side, source_name: Str) {
   source = @size_position(source_name)
@@ -93,7 +97,7 @@ pub fn Pattern.piece(self) -> edit Piece fails Refusal {
 }
 
 // A piece in repair counts as the larger of its two versions, so there's always room to cancel.
-pub fn Pattern.check_quotas(self) {
+pub fn Pattern.check_limits(self) {
   if @pieces.size > max_pieces {
     fail Refusal("A pattern can have at most {max_pieces} pieces.")
   }
@@ -102,12 +106,12 @@ pub fn Pattern.check_quotas(self) {
     fail Refusal("A pattern can have at most {max_steps} steps.")
   }
 
-  if @instruction_count() > max_written {
-    fail Refusal("A pattern can have at most {max_written} instructions.")
+  if @written_instructions() > max_written_instructions {
+    fail Refusal("A pattern can have at most {max_written_instructions} instructions.")
   }
 }
 
-pub fn Pattern.instruction_count(self) -> Int { @total(written) }
+pub fn Pattern.written_instructions(self) -> Int { @total(limits.written_instructions) }
 
 // What it counts as toward a daily quota, where a long note is several instructions.
 pub fn Pattern.charged_count(self) -> Int { @total(charged) }

@@ -3,10 +3,10 @@ import server/store
 import ./by_hand { after_steps, fits, leaves_nothing_aside }
 import ./editing { Edit, has_proper_repeats, is_allowed, is_made, may_stand_at }
 import ./knitting { are_first_mismatches, first_mismatches, Mismatch }
+import ./limits
 import ./needles { Needles }
 import ./notation { Step }
 import ./one_size { are_same_steps }
-import ./quotas
 import ./renumbering
 import ./reply { Refusal }
 import ./resizing { Sources }
@@ -103,14 +103,17 @@ pub spec fn is_edited(wanted: Edit, before: Piece, after: Piece) -> Bool {
     and (if after.draft is none { not after.is_finished })
 }
 
-// Counting instructions for the quota is only tested.
-pub spec fn is_over_quota() -> Bool { check_length failed _ }
+// Counting instructions for the limit is only tested.
+pub spec fn is_over_repeated_rows_limit() -> Bool { check_repeated_rows_limit failed _ }
 
 pub fn Piece.add(edit self, step: Step) {
   spec wanted = Edit.insert(old @accepted.size, step)
 
   claim if is_sound(old self) {
-    succeeds == (old @draft is none and is_allowed(old @accepted, wanted) and not is_over_quota())
+    succeeds
+      == (old @draft is none
+        and is_allowed(old @accepted, wanted)
+        and not is_over_repeated_rows_limit())
   }
 
   claim if is_sound(old self) and succeeds { is_edited(wanted, old self, self) }
@@ -120,7 +123,8 @@ pub fn Piece.add(edit self, step: Step) {
 }
 
 pub fn Piece.change(edit self, at: Size, step: Step) {
-  claim succeeds == (is_allowed((old self).steps(), :change(at, step)) and not is_over_quota())
+  claim succeeds
+    == (is_allowed((old self).steps(), :change(at, step)) and not is_over_repeated_rows_limit())
   claim if succeeds { is_edited(:change(at, step), old self, self) }
 
   @check_has_step(at)
@@ -131,7 +135,8 @@ pub fn Piece.change(edit self, at: Size, step: Step) {
 
 pub fn Piece.insert(edit self, at: Size, step: Step) {
   claim if is_sound(old self) {
-    succeeds == (is_allowed((old self).steps(), :insert(at, step)) and not is_over_quota())
+    succeeds
+      == (is_allowed((old self).steps(), :insert(at, step)) and not is_over_repeated_rows_limit())
   }
 
   claim if succeeds { is_edited(:insert(at, step), old self, self) }
@@ -143,7 +148,7 @@ pub fn Piece.insert(edit self, at: Size, step: Step) {
 
 pub fn Piece.delete(edit self, at: Size) {
   claim if is_sound(old self) {
-    succeeds == (is_allowed((old self).steps(), :delete(at)) and not is_over_quota())
+    succeeds == (is_allowed((old self).steps(), :delete(at)) and not is_over_repeated_rows_limit())
   }
 
   claim if is_sound(old self) and succeeds { is_edited(:delete(at), old self, self) }
@@ -166,10 +171,10 @@ fn Piece.check_has_step(self, at: Size) {
 
 // Every edit comes through here.
 fn Piece.propose(edit self, take steps: List<Step>) {
-  // **No false alarms.** Only a misplaced repeat or the quota gets steps refused. Otherwise they're
+  // **No false alarms.** Only a misplaced repeat or the limit gets steps refused. Otherwise they're
   // accepted if they fit, and kept for repair if they don't.
-  claim succeeds == (has_proper_repeats(old steps) and not is_over_quota())
-  claim before check_length(counted, size_count) {
+  claim succeeds == (has_proper_repeats(old steps) and not is_over_repeated_rows_limit())
+  claim before check_repeated_rows_limit(counted, size_count) {
     counted == old steps and size_count == old @size_count
   }
 
@@ -179,7 +184,7 @@ fn Piece.propose(edit self, take steps: List<Step>) {
   }
 
   check_repeats(steps)
-  check_length(steps, @size_count)
+  check_repeated_rows_limit(steps, @size_count)
   if first_mismatches(steps, @size_count).is_empty() {
     @is_finished = false
     @accepted = steps
@@ -189,10 +194,10 @@ fn Piece.propose(edit self, take steps: List<Step>) {
   }
 }
 
-fn check_length(steps: [Step], size_count: Size) {
-  if quotas.is_too_long(steps, size_count) {
+fn check_repeated_rows_limit(steps: [Step], size_count: Size) {
+  if limits.has_too_many_repeated_rows(steps, size_count) {
     fail Refusal(
-      "With its repeated rows, a piece can have at most {quotas.max_worked} instructions."
+      "With its repeated rows, a piece can have at most {limits.max_with_repeated_rows} instructions."
     )
   }
 }

@@ -1,11 +1,9 @@
 // Reads a line of the dialogue as a request.
 import ./dictionary { Definition }
+import ./limits { check_sizes, max_name_size, max_prose_size }
 import ./notation { Count, max_count }
+import ./pattern { Side }
 import ./reply { Refusal }
-
-const max_sizes = 20
-const max_name_size = 40
-pub const max_prose_size = 200
 
 pub const help = """
   strict                  at the top of a file: stop at the first line that's refused
@@ -67,9 +65,6 @@ pub type Command =
   | print(size: Text?)
 
 pub fn Command.changes_sizes(self) -> Bool { self is :add_size(_, _, _) | :drop_size(_) }
-
-// Where a new size goes, beside the one that it's copied from.
-pub type Side = before | after
 
 // A change to the current piece.
 pub type Alteration =
@@ -171,17 +166,6 @@ fn parse_sizes(text: Str) -> List<Text> {
 fn size_name(word: Str) -> Text {
   if word.has('/') { fail Refusal("A size's name can't have a slash.") }
   name(word, "size's name")
-}
-
-pub fn check_sizes(sizes: [Text]) {
-  if sizes.is_empty() { fail Refusal("A pattern needs at least one size.") }
-  if sizes.size > max_sizes {
-    fail Refusal("A pattern can have at most {max_sizes} sizes.")
-  }
-
-  if Set.of(sizes.map(size => size.lower_ascii())).size < sizes.size {
-    fail Refusal("Each size needs a name of its own.")
-  }
 }
 
 pub fn name(text: Str, what: Str) -> Text { bounded(text, what, max_name_size) }

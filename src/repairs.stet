@@ -2,10 +2,10 @@
 // in the sizes that are wrong.
 import ./by_hand { after_steps }
 import ./knitting { are_first_mismatches, Mismatch }
+import ./limits
 import ./needles { Needles }
 import ./notation { Count, max_count, Numbers, Step }
 import ./one_size { are_alike, other_sizes_dont_matter }
-import ./quotas
 import ./slots { exchange, Route, Slot, slots_of, step_numbers, step_with }
 
 const max_distance = 50  // How far a number may move and still be nearby.
@@ -41,7 +41,7 @@ pub fn suggest(steps: [Step], mismatches: [Mismatch], size_count: Size) -> List<
     var search = Search(steps[..broken + 1], at, mismatches)
     for step in search.best_steps() {
       proof answers_are_repairs(search, step, size_count)
-      if not quotas.is_too_long(steps[..at] + [step] + steps[at + 1..], size_count) {
+      if not limits.has_too_many_repeated_rows(steps[..at] + [step] + steps[at + 1..], size_count) {
         suggestions.push(Suggestion { at, step })
       }
     }
@@ -71,9 +71,9 @@ data WrongSize { size: Size, start: Needles, cost: Cost }
 data Cost { fixed: Int, per_pass: Int }
 
 fn Cost.new(steps: [Step], at: Size, size: Size) -> Cost {
-  counts = quotas.worked(steps, size)
+  counts = limits.instructions_with_repeated_rows(steps, size)
   Cost {
-    fixed: quotas.written(steps[at]) + counts[at + 1..].sum(),
+    fixed: limits.written_instructions(steps[at]) + counts[at + 1..].sum(),
     per_pass: if steps[at] is :repeat(repeat) {
       counts[repeat.first..repeat.last + 1].sum()
     } else {

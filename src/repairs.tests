@@ -315,7 +315,10 @@ fn work_to_reach(steps: [Step], at: Size, found: Step, template: Str) -> Int {
       while number != reached {
         number += (reached - number).sign()
         tried[place] = [number]
-        work += quotas.worked(replaced(steps, at, filled(template, tried)), size)[at..].sum()
+        work += limits.instructions_with_repeated_rows(
+          replaced(steps, at, filled(template, tried)),
+          size,
+        )[at..].sum()
       }
     }
   }

@@ -211,7 +211,7 @@ fn memory_needed(pattern: Pattern, command: protocol.Command) -> Int {
     (30, pattern.prose_size())
   }
 
-  pattern.instruction_count() * (500 + per_size * pattern.sizes.size) + 4 * text_size
+  pattern.written_instructions() * (500 + per_size * pattern.sizes.size) + 4 * text_size
 }
 
 // This ends the connection, so that lines sent after the lost one aren't taken without it.

@@ -1,26 +1,27 @@
-// The claims let an edit be refused for a quota, so these check that each is just where NOTES.md
+// The claims let an edit be refused for a limit, so these check that each is just where NOTES.md
 // says.
 import ./samples { pattern_of, say, step_of }
 
 test "a step, a stitch or a pair of brackets is one instruction, and a hold or a resume is ten" {
-  expect written(step_of(each("cast on 80", "note Turn.", "repeat steps 2-3 9 times"))) == 1
-  expect written(step_of("row k12, [p2, [yo, ssk] 3 times] to end")) == 7
-  expect written(step_of("row hold 4 as arm, resume arm")) == 21
+  expect written_instructions(step_of(each("cast on 80", "note Turn.", "repeat steps 2-3 9 times")))
+    == 1
+  expect written_instructions(step_of("row k12, [p2, [yo, ssk] 3 times] to end")) == 7
+  expect written_instructions(step_of("row hold 4 as arm, resume arm")) == 21
 }
 
 test "placing, slipping or removing a marker is one instruction" {
-  expect written(step_of("row place marker, slip marker, remove marker")) == 4
+  expect written_instructions(step_of("row place marker, slip marker, remove marker")) == 4
 }
 
 test "a repeat or a hold to the marker is as many instructions as any other repeat or hold" {
-  expect written(step_of("row [k2, p2] to 1 before marker, k to marker")) == 5
-  expect written(step_of("row hold to marker as arm")) == 11
+  expect written_instructions(step_of("row [k2, p2] to 1 before marker, k to marker")) == 5
+  expect written_instructions(step_of("row hold to marker as arm")) == 11
 }
 
 test "a note is charged for each 200 bytes that it has begun, but is one instruction in a pattern" {
   (size, count) = each((1, 1), (200, 1), (201, 2), (400, 2), (401, 3), (3_746, 19))
   note = Step.note("x".repeat(size))
-  expect charged(note) == count and written(note) == 1
+  expect charged(note) == count and written_instructions(note) == 1
 }
 
 test "a size may work exactly 300,000 instructions" {
