@@ -64,14 +64,3 @@ pub fn has_too_many_repeated_rows(steps: [Step], size_count: Size) -> Bool {
 
   false
 }
-
-const note_bytes_per_instruction = 200  // toward an address's daily quota
-
-// What a step counts as toward an address's daily quota, which has to cover a note's length too.
-pub fn charged(step: Step) -> Int {
-  if step is :note(text) | :whole_note(text) {
-    text.size.ceil_div(note_bytes_per_instruction)
-  } else {
-    written_instructions(step)
-  }
-}

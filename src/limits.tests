@@ -18,12 +18,6 @@ test "a repeat or a hold to the marker is as many instructions as any other repe
   expect written_instructions(step_of("row hold to marker as arm")) == 11
 }
 
-test "a note is charged for each 200 bytes that it has begun, but is one instruction in a pattern" {
-  (size, count) = each((1, 1), (200, 1), (201, 2), (400, 2), (401, 3), (3_746, 19))
-  note = Step.note("x".repeat(size))
-  expect charged(note) == count and written_instructions(note) == 1
-}
-
 test "a size may work exactly 300,000 instructions" {
   var vest = pattern_of(["cast on 3", "row k1, p1, k1", "note 1", "note 2"])
   times = each("74998/1/1", "1/74998/1", "1/1/74998")

@@ -1,9 +1,7 @@
 // One design, in all of its sizes.
 import server/store
 import ./dictionary { Definition, Dictionary }
-import ./limits {
-  charged, check_sizes, max_pieces, max_prose_size, max_steps, max_written_instructions,
-}
+import ./limits { check_sizes, max_pieces, max_prose_size, max_steps, max_written_instructions }
 import ./notation { Step, stitch_names }
 import ./piece { Piece }
 import ./reply { Refusal }
@@ -96,7 +94,7 @@ pub fn Pattern.piece(self) -> edit Piece fails Refusal {
   @pieces[@current else fail Refusal("First name a piece, as in: piece Back")]
 }
 
-// A piece in repair counts as the larger of its two versions, so there's always room to cancel.
+// A piece in repair counts as the larger of its two versions, as it does in `total`.
 pub fn Pattern.check_limits(self) {
   if @pieces.size > max_pieces {
     fail Refusal("A pattern can have at most {max_pieces} pieces.")
@@ -113,10 +111,9 @@ pub fn Pattern.check_limits(self) {
 
 pub fn Pattern.written_instructions(self) -> Int { @total(limits.written_instructions) }
 
-// What it counts as toward a daily quota, where a long note is several instructions.
-pub fn Pattern.charged_count(self) -> Int { @total(charged) }
-
-fn Pattern.total(self, count: fn(Step) -> Int) -> Int {
+// Adds up a count of every step. A piece in repair counts as the larger of its two versions, so
+// there's always room to cancel.
+pub fn Pattern.total(self, count: fn(Step) -> Int) -> Int {
   @pieces.sum(piece => max(piece.accepted.sum(count), piece.steps().sum(count)))
 }
 

@@ -5,6 +5,7 @@ import sha256
 import server/rules
 import server/saved_state
 import server/store
+import ./daily_quota
 import ./pattern { Pattern }
 import ./reply { Refusal }
 
@@ -50,7 +51,7 @@ pub fn Update.new(before: Frozen<Pattern>, take after: Pattern) -> Update {
 }
 
 // How many instructions the pattern gains, as a daily quota counts them. It's negative for a loss.
-pub fn Update.growth(self) -> Int { @after.charged_count() - @before.charged_count() }
+pub fn Update.growth(self) -> Int { daily_quota.price(@after) - daily_quota.price(@before) }
 
 // ## What a connection can do
 // Each of these only passes its inputs to a method of State. privacy.stet's proof covers those

@@ -6,6 +6,7 @@ import net
 import server/listener
 import server/rate
 import server/saved_state
+import ./daily_quota
 import ./dialogue
 import ./instructions
 import ./pattern { Pattern }
@@ -16,10 +17,6 @@ import ./shelf { Handle, Update }
 
 const max_line_size = 8_192
 const byte_order_mark = "\u{feff}"
-
-// Anyone may start a pattern, and every pattern stays in memory, so each address has quotas.
-const new_patterns = rate.Rate { name: "new patterns", n: 200, per: 24h }
-const new_instructions = rate.Rate { name: "new instructions", n: 150_000, per: 24h }
 
 pub const options: listener.Options = listener.Options {
   idle_timeout: 1h,  // A designer may stop to knit a swatch.
@@ -146,7 +143,7 @@ fn Session.answer(edit self, edit connection: listener.Connection, line: [u8]) -
 }
 
 fn Session.create(edit self, title: Str, sizes: List<Text>) -> Reply {
-  if not rate.spend(new_patterns, "{@address}", 1) {
+  if not daily_quota.spend_pattern(@address) {
     return Reply { status: :bye, message: "This address has started too many patterns today." }
   }
 
@@ -190,8 +187,7 @@ fn Session.run(
   (reply, changed) = outcome
     else return Reply { status: :bye, message: "The server couldn't get to that." }
   if changed is some(update) {
-    growth = update.growth()
-    if growth > 0 and not rate.spend(new_instructions, "{@address}", growth) {
+    if not daily_quota.spend_instructions(@address, update.growth()) {
       return Reply { status: :bye, message: "This address has added too many instructions today." }
     }
 
