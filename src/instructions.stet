@@ -1,18 +1,18 @@
 // Prints finished pieces for a knitter, with the numbers of her size alone.
 import ./by_hand { all_written_out, number, repeated, written_out }
 import ./knitting
-import ./markers { max_markers }
 import ./needles { Needles }
-import ./notation { max_count, Motif, Part, places_marker, Row, Run, Step, stitch_names }
+import ./notation { Motif, Part, places_marker, Row, Run, Step, stitch_names }
 import ./notes
 import ./pattern { Pattern }
 import ./piece { Printable }
 import ./writing { range_text, sections_text, stitches_text }
 
-const about_markers = "A count's sections give all your sts from edge to edge, in the direction "
-  + "that the next row goes, with | for each marker. Unless you're told to, slip a marker only "
-  + "when you need a st beyond it, or at the end of a row or round that doesn't say turn. So sts "
-  + "that you add at a marker go before it. Take the markers off when a row leaves no sts."
+pub const about_markers =
+  "A count's sections give all your sts from edge to edge, in the direction "
+    + "that the next row goes, with | for each marker. Unless you're told to, slip a marker only "
+    + "when you need a st beyond it, or at the end of a row or round that doesn't say turn. So sts "
+    + "that you add at a marker go before it. Take the markers off when a row leaves no sts."
 
 pub fn for_size(pattern: Pattern, pieces: [Printable], size: Size) -> List<Text> {
   var body = List<Text>(), used = Set<Text>()
@@ -37,17 +37,6 @@ pub fn for_size(pattern: Pattern, pieces: [Printable], size: Size) -> List<Text>
   }
 
   heading + body
-}
-
-// The most bytes that sections, and the words about them, add to one size's instructions.
-pub fn sections_size(pattern: Pattern) -> Int {
-  steps =
-    pattern.pieces.sum(piece => if places_marker(piece.accepted) { piece.accepted.size } else { 0 })
-  if steps == 0 {
-    0
-  } else {
-    about_markers.size + steps * (max_markers + 1) * " | {max_count}".size
-  }
 }
 
 fn piece_lines(steps: [Step], size: Size, size_count: Size) -> List<Text> {

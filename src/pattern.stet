@@ -1,7 +1,7 @@
 // One design, in all of its sizes.
 import server/store
 import ./dictionary { Definition, Dictionary }
-import ./limits { check_sizes, max_pieces, max_prose_size, max_steps, max_written_instructions }
+import ./limits { check_sizes, max_pieces, max_steps, max_written_instructions }
 import ./notation { Step, stitch_names }
 import ./piece { Piece }
 import ./reply { Refusal }
@@ -115,28 +115,6 @@ pub fn Pattern.written_instructions(self) -> Int { @total(limits.written_instruc
 // there's always room to cancel.
 pub fn Pattern.total(self, count: fn(Step) -> Int) -> Int {
   @pieces.sum(piece => max(piece.accepted.sum(count), piece.steps().sum(count)))
-}
-
-// The bytes in its title, names, meanings and notes.
-pub fn Pattern.prose_size(self) -> Int { @prose_size_by(note => note.size) }
-
-// The most of those that one size prints. A long note has every size's entries, and each size's
-// share of it is limited.
-pub fn Pattern.printed_prose_size(self) -> Int {
-  @prose_size_by(note => min(note.size, max_prose_size))
-}
-
-fn Pattern.prose_size_by(self, note_size: fn(Str) -> Int) -> Int {
-  var size = @title.size
-  for known in @stitches.definitions { size += known.stitch.name.size + known.meaning.size }
-  for piece in @pieces {
-    size += piece.name.size
-    for step in piece.steps() {
-      if step is :note(text) | :whole_note(text) { size += note_size(text) }
-    }
-  }
-
-  size
 }
 
 fn Pattern.position(self, name: Str) -> Size? {

@@ -8,8 +8,7 @@ import server/rate
 import server/saved_state
 import ./daily_quota
 import ./dialogue
-import ./instructions
-import ./pattern { Pattern }
+import ./memory
 import ./protocol
 import ./reply { Refusal, Reply }
 import ./reports
@@ -166,7 +165,7 @@ fn Session.run(
   command: protocol.Command,
 ) -> Reply {
   edit handle = @handle else fail Refusal("First start a pattern with new, or open one.")
-  connection.reserve_memory(handle.read(pattern => memory_needed(pattern, command)))
+  connection.reserve_memory(handle.read(pattern => memory.needed_for(pattern, command)))
   before = handle.read(pattern => Frozen.of(pattern))
   if @may_have_unseen_repair and command is :alter(:pick(_) | :fix(_)) {
     fail Refusal(
@@ -197,17 +196,6 @@ fn Session.run(
   if command.changes_sizes() { @may_have_unseen_repair = true }
   if reply.status is :repair { @may_have_unseen_repair = false }
   reply
-}
-
-// A rough count of bytes. A command holds a few copies of the pattern, or of what it prints.
-fn memory_needed(pattern: Pattern, command: protocol.Command) -> Int {
-  (per_size, text_size) = if command is :finish | :print(_) {
-    (300, pattern.sizes.size * (pattern.printed_prose_size() + instructions.sections_size(pattern)))
-  } else {
-    (30, pattern.prose_size())
-  }
-
-  pattern.written_instructions() * (500 + per_size * pattern.sizes.size) + 4 * text_size
 }
 
 // This ends the connection, so that lines sent after the lost one aren't taken without it.

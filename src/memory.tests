@@ -1,5 +1,4 @@
-// A reply is held as lines, as their copy from the thread that made them, and as a text that
-// doubles as it grows. So it takes up to four times its size.
+// What's reserved has to be four times the reply, for the reason that's given at `reply_copies`.
 import ./samples { is_ok, say }
 
 // The listener doesn't reserve this much or less.
@@ -14,7 +13,7 @@ fn blanket(size_count: Size) -> Pattern {
 
 fn check_reservation(edit design: Pattern, line: Str) {
   :command(command) = protocol.parse(line) else panic("that isn't a command for a pattern")
-  reserved = max(memory_needed(design, command), unreserved)
+  reserved = max(needed_for(design, command), unreserved)
   reply = say(edit design, line)
   expect not reply.starts_with("ERR") and reserved >= 4 * reply.size
 }
@@ -99,5 +98,5 @@ test "notes that grew with the sizes reserve the memory that they take" {
 test "notes that grew with the sizes don't reserve so much that printing is turned away" {
   var design = with_grown_notes()
   _ = say(edit design, "finish")
-  expect memory_needed(design, :print(none)) <= 8 * say(edit design, "print").size
+  expect needed_for(design, :print(none)) <= 8 * say(edit design, "print").size
 }
