@@ -10,6 +10,7 @@ import ./daily_quota
 import ./dialogue
 import ./memory
 import ./protocol
+import ./repair_guard { RepairGuard }
 import ./reply { Refusal, Reply }
 import ./reports
 import ./shelf { Handle, Update }
@@ -33,8 +34,7 @@ type Session {
   address: u64,
   handle: Handle? = none,
   is_strict: Bool = false,
-  // Whether a repair may differ from the last one that this connection was shown.
-  may_have_unseen_repair: Bool = false,
+  repair_guard: RepairGuard = RepairGuard(),
 }
 
 pub fn handle_connection(edit connection: listener.Connection) {
@@ -121,8 +121,9 @@ fn Session.answer(edit self, edit connection: listener.Connection, line: [u8]) -
   claim if protocol.parse(line) returns :strict { succeeds and @is_strict }
   claim if old @is_strict { @is_strict }
 
-  match protocol.parse(line) {
-    :blank => none
+  request = protocol.parse(line)
+  reply = match request {
+    :blank => return none
     // A stranger may be speaking another protocol, whose later lines mustn't run as commands.
     :unknown(message) => Reply { status: if @handle is none { :bye } else { :err }, message }
     :help => Reply {
@@ -139,6 +140,9 @@ fn Session.answer(edit self, edit connection: listener.Connection, line: [u8]) -
     :erase(key) => if shelf.erase(key) { Reply { message: "Erased." } } else { wrong_key }
     :command(command) => @run(edit connection, command)
   }
+
+  @repair_guard.record(request, reply)
+  reply
 }
 
 fn Session.create(edit self, title: Str, sizes: List<Text>) -> Reply {
@@ -148,14 +152,12 @@ fn Session.create(edit self, title: Str, sizes: List<Text>) -> Reply {
 
   key = codec.hex(Random.bytes(16))
   @handle = shelf.create(key, title, sizes)
-  @may_have_unseen_repair = false
   Reply { message: "Started {title}. To come back to it: open {key}" }
 }
 
 fn Session.open(edit self, key: Str) -> Reply {
   handle = shelf.open(key) else return wrong_key
   @handle = handle
-  @may_have_unseen_repair = true
   handle.read(reports.overview)
 }
 
@@ -167,12 +169,7 @@ fn Session.run(
   edit handle = @handle else fail Refusal("First start a pattern with new, or open one.")
   connection.reserve_memory(handle.read(pattern => memory.needed_for(pattern, command)))
   before = handle.read(pattern => Frozen.of(pattern))
-  if @may_have_unseen_repair and command is :alter(:pick(_) | :fix(_)) {
-    fail Refusal(
-      "You haven't been shown a repair since the pattern was opened or its sizes changed. "
-        + "Use status first."
-    )
-  }
+  @repair_guard.check(command)
 
   // Checking a large piece takes a while, so it's done outside the store's change and off this
   // core.
@@ -193,8 +190,6 @@ fn Session.run(
     handle.save(update)
   }
 
-  if command.changes_sizes() { @may_have_unseen_repair = true }
-  if reply.status is :repair { @may_have_unseen_repair = false }
   reply
 }
 
