@@ -9,7 +9,8 @@ import server/saved_state
 import ./daily_quota
 import ./dialogue
 import ./memory
-import ./protocol
+import ./pattern { Pattern }
+import ./protocol { Command }
 import ./repair_guard { RepairGuard }
 import ./reply { Refusal, Reply }
 import ./reports
@@ -29,6 +30,17 @@ pub const options: listener.Options = listener.Options {
 }
 
 const wrong_key = Reply { status: :bye, message: "No pattern has that key." }
+const too_busy = Reply { status: :bye, message: "The server couldn't get to that." }
+
+const too_many_patterns = Reply {
+  status: :bye,
+  message: "This address has started too many patterns today.",
+}
+
+const too_many_instructions = Reply {
+  status: :bye,
+  message: "This address has added too many instructions today.",
+}
 
 type Session {
   address: u64,
@@ -146,10 +158,7 @@ fn Session.answer(edit self, edit connection: listener.Connection, line: [u8]) -
 }
 
 fn Session.create(edit self, title: Str, sizes: List<Text>) -> Reply {
-  if not daily_quota.spend_pattern(@address) {
-    return Reply { status: :bye, message: "This address has started too many patterns today." }
-  }
-
+  if not daily_quota.spend_pattern(@address) { return too_many_patterns }
   key = codec.hex(Random.bytes(16))
   @handle = shelf.create(key, title, sizes)
   Reply { message: "Started {title}. To come back to it: open {key}" }
@@ -161,36 +170,41 @@ fn Session.open(edit self, key: Str) -> Reply {
   handle.read(reports.overview)
 }
 
-fn Session.run(
-  edit self,
-  edit connection: listener.Connection,
-  command: protocol.Command,
-) -> Reply {
+fn Session.run(edit self, edit connection: listener.Connection, command: Command) -> Reply {
   edit handle = @handle else fail Refusal("First start a pattern with new, or open one.")
-  connection.reserve_memory(handle.read(pattern => memory.needed_for(pattern, command)))
-  before = handle.read(pattern => Frozen.of(pattern))
+  before = read_for(command, handle, edit connection)
   @repair_guard.check(command)
+  (reply, changed) = work_out(command, before) else return too_busy
+  update = changed else return reply
+  if pay_and_save(update, edit handle, @address) { reply } else { too_many_instructions }
+}
 
-  // Checking a large piece takes a while, so it's done outside the store's change and off this
-  // core.
-  outcome = cores.compute(() => {
+// Copies the pattern, once there's room for that and for the rest of the command.
+fn read_for(
+  command: Command,
+  handle: Handle,
+  edit connection: listener.Connection,
+) -> Frozen<Pattern> {
+  connection.reserve_memory(handle.read(pattern => memory.needed_for(pattern, command)))
+  handle.read(pattern => Frozen.of(pattern))
+}
+
+// Returns the reply and any change to save, or none if the server couldn't get to it. Checking a
+// large piece takes a while, so it's done outside the store's change and off this core.
+fn work_out(command: Command, before: Frozen<Pattern>) -> (Reply, Update?)? {
+  cores.compute(() => {
     var after = copy before.value
     reply = dialogue.run(edit after, command)
     changed: Update? = if after == before.value { none } else { Update(before, after) }
     (reply, changed)
   })
+}
 
-  (reply, changed) = outcome
-    else return Reply { status: :bye, message: "The server couldn't get to that." }
-  if changed is some(update) {
-    if not daily_quota.spend_instructions(@address, update.growth()) {
-      return Reply { status: :bye, message: "This address has added too many instructions today." }
-    }
-
-    handle.save(update)
-  }
-
-  reply
+// Returns false, and saves nothing, if the address's daily quota doesn't cover the update.
+fn pay_and_save(update: Update, edit handle: Handle, address: u64) -> Bool {
+  if not daily_quota.spend_instructions(address, update.growth()) { return false }
+  handle.save(update)
+  true
 }
 
 // This ends the connection, so that lines sent after the lost one aren't taken without it.
