@@ -209,14 +209,16 @@ pub spec fn all_loops(work: Needles) -> Int { work.ahead + work.behind + set_asi
 
 // ## Pieces
 
+pub spec fn is_note(step: Step) -> Bool { step is :note(_) | :whole_note(_) }
+
 // This is for the steps that a repeat covers, which aren't repeats themselves.
 pub spec fn after_plain_step(start: Needles, step: Step, size: Int) -> Needles? {
   match step {
     :cast_on(count) =>
       needles_with(start.ahead + number(count, size), start.behind, start.held, start.markers)
     :row(row) => after_row(start, row, size)
-    :note(_) | :whole_note(_) => start
-    :repeat(_) => none
+    _ if is_note(step) => start
+    else => none
   }
 }
 

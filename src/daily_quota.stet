@@ -22,7 +22,7 @@ pub fn price(pattern: Pattern) -> Int { pattern.total(step_price) }
 // Unlike a pattern's own limits, the quota has to cover a note's length, which grows with the
 // sizes.
 fn step_price(step: Step) -> Int {
-  if step is :note(text) | :whole_note(text) {
+  if step.note_text() is some(text) {
     text.size.ceil_div(note_bytes_per_instruction)
   } else {
     limits.written_instructions(step)

@@ -1,5 +1,6 @@
 // What a designer means by an edit, and which edits she may make. As in by_hand, these are terms
 // for claims, and share no function with the code that they judge.
+import ./by_hand { is_note }
 import ./notation { Repeat, Step }
 
 pub type Edit = change(at: Size, step: Step) | insert(at: Size, step: Step) | delete(at: Size)
@@ -12,8 +13,10 @@ pub spec fn may_stand_at(steps: [Step], at: Int, step: Step) -> Bool {
   repeat.last < at <= steps.size
     and steps[repeat.first] is :row(_)
     and steps[repeat.last] is :row(_)
-    and every i in repeat.first..repeat.last + 1 { steps[i] is :row(_) | :note(_) | :whole_note(_) }
+    and every i in repeat.first..repeat.last + 1 { is_repeatable(steps[i]) }
 }
+
+spec fn is_repeatable(step: Step) -> Bool { step is :row(_) or is_note(step) }
 
 pub spec fn has_proper_repeats(steps: [Step]) -> Bool {
   every at, step in steps { may_stand_at(steps, at, step) }
@@ -25,7 +28,7 @@ pub spec fn is_allowed(steps: [Step], wanted: Edit) -> Bool {
     :change(at, step) => at < steps.size and has_proper_repeats(steps.with_item_at(at, step))
     :insert(at, step) => at <= steps.size
       and may_stand_at(steps, at, step)
-      and (step is :row(_) | :note(_) | :whole_note(_) or not any other in steps {
+      and (is_repeatable(step) or not any other in steps {
         other is :repeat(repeat) and repeat.first < at <= repeat.last
       })
     :delete(at) => at < steps.size and not any other in steps {

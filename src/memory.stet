@@ -43,7 +43,7 @@ fn prose_size(pattern: Pattern, note_size: fn(Str) -> Int) -> Int {
   for piece in pattern.pieces {
     size += piece.name.size
     for step in piece.steps() {
-      if step is :note(text) | :whole_note(text) { size += note_size(text) }
+      if step.note_text() is some(text) { size += note_size(text) }
     }
   }
 

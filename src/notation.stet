@@ -50,6 +50,13 @@ pub type Step =
   // changed. As a plain note, it might now pass for one whose lists have an entry for each size.
   | whole_note(Text)
 
+// Only notes.stet has to tell the two kinds of note apart.
+pub fn Step.note_text(self) -> Str? {
+  if self is :note(text) | :whole_note(text) { text } else { none }
+}
+
+pub fn Step.is_note(self) -> Bool { @note_text() is not none }
+
 // Calls `visit` for each motif that's written in the step, including those inside brackets.
 pub fn Step.each_motif(self, visit: fn(Motif)) {
   :row(row) = self else return

@@ -1,14 +1,14 @@
 // Proves that a size is knitted by its own numbers alone. None of this is built.
 import ./by_hand {
   after_block, after_part, after_parts, after_passes, after_plain_step, after_step, after_steps,
-  all_written_out, number, written_out,
+  all_written_out, is_note, number, written_out,
 }
 import ./needles { Needles }
 import ./notation { Part, Run, Step }
 
 // Whether two steps ask just the same of a knitter in this size, stitch by stitch.
 pub spec fn are_alike(a: Step, b: Step, size: Int) -> Bool {
-  is_same_work(a, size, b, size) and (a is not :note(_) | :whole_note(_) or a == b)
+  is_same_work(a, size, b, size) and (not is_note(a) or a == b)
 }
 
 // Whether `a` in one size has just the counts that `b` has in another, stitch by stitch. A note has
@@ -23,7 +23,7 @@ pub spec fn is_same_work(a: Step, a_size: Int, b: Step, b_size: Int) -> Bool {
       and repeat.first == other.first
       and repeat.last == other.last
       and number(repeat.times, a_size) == number(other.times, b_size)
-    :note(_) | :whole_note(_) => b is :note(_) | :whole_note(_)
+    else => is_note(a) and is_note(b)
   }
 }
 

@@ -1,4 +1,5 @@
 // Inserts or deletes a step, and has each repeat follow its rows as those move.
+import ./by_hand { is_note }
 import ./editing {
   follows_deletion, follows_insertion, has_proper_repeats, is_allowed, is_made, may_stand_at,
   skipping,
@@ -57,18 +58,18 @@ fn after_deletion(step: Step, steps: [Step], at: Size) -> Step {
   }
 
   // A repeat that loses an end row also loses the notes that are then no longer between rows.
-  while first == at or steps[first] is :note(_) | :whole_note(_) {
+  while first == at or steps[first].is_note() {
     invariant every i in repeat.first..first {
-      i == at or steps.get(i) is some(:note(_) | :whole_note(_))
+      i == at or (steps.get(i) is some(passed) and is_note(passed))
     }
 
     first += 1
   }
 
-  while last == at or steps[last] is :note(_) | :whole_note(_) {
+  while last == at or steps[last].is_note() {
     // As above, the repeat gives up no row but the deleted one.
     invariant every i in last + 1..repeat.last + 1 {
-      i == at or steps.get(i) is some(:note(_) | :whole_note(_))
+      i == at or (steps.get(i) is some(passed) and is_note(passed))
     }
 
     last -= 1

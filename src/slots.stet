@@ -19,12 +19,12 @@ pub fn Slot.is_in_brackets(self) -> Bool { @route.size > 1 }
 pub fn slots_of(step: Step) -> List<Slot> {
   match step {
     :cast_on(_) | :repeat(_) => [Slot { route: [], is_shaping: true }]
-    :note(_) | :whole_note(_) => []
     :row(row) => {
       var slots = List<Slot>()
       for at, part in row.parts { add_part_slots(edit slots, part, [at]) }
       slots
     }
+    else => []
   }
 }
 
@@ -70,7 +70,7 @@ pub fn exchange(edit step: Step, route: [Size], edit numbers: Numbers) {
     :cast_on(count) => swap(edit count, edit numbers)
     :repeat(repeat) => swap(edit repeat.times, edit numbers)
     :row(row) => exchange_in_part(edit row.parts[route[0]], route[1..], edit numbers)
-    :note(_) | :whole_note(_) => panic("a route leads to a slot")
+    else => panic("a route leads to a slot")
   }
 }
 
@@ -113,7 +113,7 @@ pub spec fn step_numbers(step: Step, route: [Size]) -> Numbers {
     :repeat(repeat) => repeat.times
     :row(row) if route.first() is some(at) and at < row.parts.size =>
       part_numbers(row.parts[at], route[1..])
-    :row(_) | :note(_) | :whole_note(_) => []
+    else => []
   }
 }
 
@@ -145,7 +145,7 @@ pub spec fn step_with(step: Step, route: [Size], numbers: Numbers) -> Step {
       part = part_with(row.parts[at], route[1..], numbers)
       :row(Row { ..row, parts: row.parts.with_item_at(at, part) })
     }
-    :row(_) | :note(_) | :whole_note(_) => step
+    else => step
   }
 }
 
