@@ -55,8 +55,6 @@ fn piece_lines(steps: [Step], size: Size, size_count: Size) -> List<Text> {
       :cast_on(count) => if count[size] > 0 {
         lines.push("Cast on {stitches_text([count[size]])}.")
       }
-      :note(text) => lines.push(notes.in_size(text, size, size_count))
-      :whole_note(text) => lines.push(text)
       :row(row) => {
         label = capitalized("{noun([step])} {next_row}")
         lines.push("{label}: {row_text(row_in_size(row, size), has_markers)}. ({live})")
@@ -73,6 +71,7 @@ fn piece_lines(steps: [Step], size: Size, size_count: Size) -> List<Text> {
         lines.push("{label}: work {rows} {again}. ({live})")
         next_row += count
       }
+      else => lines.push(notes.in_size(step, size, size_count))
     }
   }
 

@@ -1,6 +1,7 @@
 // A note's lists in braces, as in `Work until {30/32.5/35} cm`. A note is kept as it was typed.
 import unicode
 import ./limits { max_prose_size }
+import ./notation { Step }
 import ./reply { Refusal }
 
 // Part of a note: text outside braces, or a list's entries with any spaces that are around them.
@@ -29,13 +30,16 @@ fn entry_for(entries: [Str], size: Size) -> Str {
 }
 
 // The note as it's printed for one size.
-pub fn in_size(note: Str, size: Size, size_count: Size) -> Text {
+pub fn in_size(note: Step, size: Size, size_count: Size) -> Text {
   // **Her own entries.** Each list gives way to just this size's entry, and the rest is unchanged.
-  claim if read_spans(note, size_count) returns spans { result == as_printed(spans, size) }
-  claim if read_spans(note, size_count) fails { result == note }
+  claim if note is :note(typed) and read_spans(typed, size_count) returns spans {
+    result == as_printed(spans, size)
+  }
 
-  // Only a note that was saved before braces had a meaning can break the rules.
-  spans = read_spans(note, size_count) catch Refusal(_) { return note }
+  claim if note is :note(typed) and read_spans(typed, size_count) fails { result == typed }
+  claim if note is :whole_note(typed) { result == typed }
+
+  spans = spans_unless_whole(note, size_count) else return text_of(note)
   var text = ""
   for span in spans {
     text.add(match span {
@@ -48,9 +52,8 @@ pub fn in_size(note: Str, size: Size, size_count: Size) -> Text {
 }
 
 // The note for another range of sizes, each of which takes the entries of the size at its source.
-// Returns none if the note's braces break the rules.
-pub fn resized(note: Str, size_count: Size, sources: [Size]) -> Text? {
-  spans = read_spans(note, size_count) catch Refusal(_) { return none }
+pub fn resized(note: Step, size_count: Size, sources: [Size]) -> Step {
+  spans = spans_unless_whole(note, size_count) else return :whole_note(text_of(note))
   var text = ""
   for span in spans {
     match span {
@@ -60,8 +63,18 @@ pub fn resized(note: Str, size_count: Size, sources: [Size]) -> Text? {
     }
   }
 
-  text
+  :note(text)
 }
+
+// Returns none for a note that's kept whole, which is one that was saved before braces had a
+// meaning and breaks their rules. It's a plain `:note` until the sizes change, and a `:whole_note`
+// after.
+fn spans_unless_whole(note: Step, size_count: Size) -> List<Span>? {
+  :note(text) = note else return none
+  read_spans(text, size_count) catch Refusal(_) { return none }
+}
+
+fn text_of(note: Step) -> Str { note.note_text() else panic("the step is a note") }
 
 fn read_spans(note: Str, size_count: Size) -> List<Span> {
   // The spans are the whole note, and every brace in it is one end of a list that keeps the rules.

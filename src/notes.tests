@@ -80,7 +80,7 @@ test "a pattern in one size takes lists of one entry" {
 }
 
 // A word processor may put a no-break space beside a number.
-expect in_size("\{1/\u{a0}2 cm\u{a0}/3}", 1, 3) == "2 cm"
+expect in_size(:note("\{1/\u{a0}2 cm\u{a0}/3}"), 1, 3) == "2 cm"
 
 test "a note that was saved with bad braces is printed whole, and doesn't get in the way" {
   note = each(`Use {A/B} or {1/2/3}`, `Use {1/2/3} or {A/B}`, `Use {1/2/3} :-}`, `Use {1/2/3} {`)
@@ -167,7 +167,7 @@ test "any note is refused or printed just as the model says" (choices: Choices) 
     for size in 0..size_count {
       expected = model(note, size, size_count)
       expect is_accepted == (expected is not none)
-      expect in_size(note, size, size_count) == (expected else note)
+      expect in_size(:note(note), size, size_count) == (expected else note)
     }
   }
 }
@@ -185,9 +185,14 @@ test "in another range of sizes, any note reads for each as it did for its sourc
   ]
 
   for (size_count, sources) in ranges {
-    after = resized(note, size_count, sources)
+    after = resized(:note(note), size_count, sources)
     for size, source in sources {
-      expect model(after else "}", size, sources.size) == model(note, source, size_count)
+      expected = model(note, source, size_count)
+      if after is :note(text) {
+        expect expected is not none and model(text, size, sources.size) == expected
+      } else {
+        expect expected is none and after == :whole_note(note)
+      }
     }
   }
 }

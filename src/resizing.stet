@@ -29,12 +29,7 @@ fn resized_step(step: Step, size_count: Size, sources: Sources) -> Step {
     :cast_on(count) => :cast_on(picked(count, sources))
     :row(row) => :row(Row { ..row, parts: row.parts.map(part => resized_part(part, sources)) })
     :repeat(repeat) => :repeat(Repeat { ..repeat, times: picked(repeat.times, sources) })
-    :note(text) => if notes.resized(text, size_count, sources) is some(new) {
-      :note(new)
-    } else {
-      :whole_note(text)
-    }
-    :whole_note(_) => step
+    else => notes.resized(step, size_count, sources)
   }
 }
 
