@@ -29,5 +29,5 @@ test "each pass of a repeat is checked" {
   expect knit(steps, 1).live() == 1
   pass = Pass { number: 3, at: 1 }
   expect first_mismatches(steps, 3)
-    == [Mismatch { at: 2, size: 2, pass, available: 3, problem: :uneven(3, 2) }]
+    == [Mismatch { at: 2, size: 2, pass, available: 3, problem: :uneven(:end, 3, 2) }]
 }

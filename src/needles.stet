@@ -19,12 +19,15 @@ pub data Needles {
   markers: Markers = Markers {},
 } where ahead + behind <= max_count and held.size <= max_holders
 
+// What an open repeat works toward: the end of the row, or the first marker on the left needle.
+pub type Goal = end | marker
+
 pub type Problem =
-  | missing(Int)                  // The row needs this many more stitches.
-  | left_over(Count)              // A full row stops this far from the end.
-  | uneven(span: Int, unit: Int)  // An open repeat doesn't divide the stitches that it spans.
-  | endless                       // An open repeat uses no stitches.
-  | no_stitches                   // A row has nothing to work on.
+  | missing(Int)                              // The row needs this many more stitches.
+  | left_over(Count)                          // A full row stops this far from the end.
+  | uneven(goal: Goal, span: Int, unit: Int)  // An open repeat doesn't divide its span.
+  | endless(Goal)                             // An open repeat uses no stitches.
+  | no_stitches                               // A row has nothing to work on.
   | holder_in_use(Text)
   | not_held(Text)
   | too_many_stitches
@@ -34,9 +37,7 @@ pub type Problem =
   | stitch_across(marker: Count)  // The marker has this many stitches beyond it.
   | hold_across(marker: Count)
   | too_many_markers
-  | endless_to_marker
   | marker_too_near(has: Count, leave: Count)  // A repeat can't stop that far before the marker.
-  | uneven_to_marker(span: Int, unit: Int)
 
 pub fn Needles.live(self) -> Count { @ahead + @behind }
 
@@ -117,23 +118,8 @@ fn Needles.work_part(edit self, part: Part, size: Size) {
       once = motif_loops(run.motif, size) else fail Problem.too_many_stitches
       @work_motif(run.motif, once, times, size)
     }
-    :fill(motif, leave) => {
-      once = motif_loops(motif, size) else fail Problem.too_many_stitches
-      span = @ahead - leave[size]
-      if once.uses == 0 { fail Problem.endless }
-      if span < 0 { fail Problem.missing(-span) }
-      if span % once.uses != 0 { fail Problem.uneven(span, once.uses) }
-      @work_motif(motif, once, span / once.uses, size)
-    }
-    :fill_to_marker(motif, leave) => {
-      before = @before_marker()
-      once = motif_loops(motif, size) else fail Problem.too_many_stitches
-      span = before - leave[size]
-      if once.uses == 0 { fail Problem.endless_to_marker }
-      if span < 0 { fail Problem.marker_too_near(before, leave[size]) }
-      if span % once.uses != 0 { fail Problem.uneven_to_marker(span, once.uses) }
-      @work_motif(motif, once, span / once.uses, size)
-    }
+    :fill(motif, leave) => @fill(motif, :end, leave[size], size)
+    :fill_to_marker(motif, leave) => @fill(motif, :marker, leave[size], size)
     :hold(name, count) => @hold(name, count[size])
     :hold_to_marker(name) => @hold(name, @before_marker())
     :resume(name) => {
@@ -154,6 +140,24 @@ fn Needles.work_part(edit self, part: Part, size: Size) {
       _ = @markers.left.pop()
     }
   }
+}
+
+// Works an open repeat, which stops `leave` stitches before its goal.
+inline fn Needles.fill(edit self, motif: Motif, goal: Goal, leave: Count, size: Size) {
+  before = if goal is :marker { @before_marker() } else { @ahead }
+  once = motif_loops(motif, size) else fail Problem.too_many_stitches
+  span = before - leave
+  if once.uses == 0 { fail Problem.endless(goal) }
+  if span < 0 {
+    fail if goal is :marker {
+      Problem.marker_too_near(before, leave)
+    } else {
+      Problem.missing(-span)
+    }
+  }
+
+  if span % once.uses != 0 { fail Problem.uneven(goal, span, once.uses) }
+  @work_motif(motif, once, span / once.uses, size)
 }
 
 // Works a motif whose loops are `once`, and slips the markers that it passes.

@@ -26,8 +26,8 @@ test "a row needs stitches to work on" {
 
 test "an open repeat has to come out even" {
   expect worked(ten, :row, [:fill(decrease, [2]), k(2)]) == Needles { ahead: 6 }
-  expect worked(ten, :row, [k(1), :fill(decrease, [0])]) fails :uneven(9, 2)
-  expect worked(ten, :row, [:fill(yarn_over, [0])]) fails :endless
+  expect worked(ten, :row, [k(1), :fill(decrease, [0])]) fails :uneven(:end, 9, 2)
+  expect worked(ten, :row, [:fill(yarn_over, [0])]) fails :endless(:end)
 }
 
 test "after a short row, only the stitches back to the edge are available" {

@@ -97,9 +97,12 @@ fn mismatch_text(mismatch: Mismatch) -> Text {
   problem: Text = match mismatch.problem {
     :missing(count) => "{start}, and needs {count} more"
     :left_over(count) => "{start}, and leaves {count} unworked"
-    :uneven(span, unit) =>
+    :uneven(:end, span, unit) =>
       "{start}, and a repeat of {unit} has {span} to fill, {nearest_text(span, unit)}"
-    :endless => "has a repeat that uses no stitches, and so never ends"
+    :uneven(:marker, span, unit) =>
+      "has {span} to fill before the marker with a repeat of {unit}, {nearest_text(span, unit)}"
+    :endless(:end) => "has a repeat that uses no stitches, and so never ends"
+    :endless(:marker) => "has a repeat that uses no stitches, and so never ends at the marker"
     :no_stitches => "has no stitches to work"
     :holder_in_use(name) => "needs the holder {name}, which is already in use"
     :not_held(name) => "resumes {name}, but nothing is set aside by that name"
@@ -111,11 +114,8 @@ fn mismatch_text(mismatch: Mismatch) -> Text {
     :stitch_across(beyond) => "has a stitch that {across_text(beyond)}"
     :hold_across(beyond) => "has a hold that {across_text(beyond)}"
     :too_many_markers => "would have more than {max_markers} markers at once"
-    :endless_to_marker => "has a repeat that uses no stitches, and so never ends at the marker"
     :marker_too_near(has, leave) =>
       "has {stitches_text([has])} before the marker, and needs {leave - has} more"
-    :uneven_to_marker(span, unit) =>
-      "has {span} to fill before the marker with a repeat of {unit}, {nearest_text(span, unit)}"
   }
 
   pass = mismatch.pass else return problem
