@@ -20,7 +20,9 @@ pub fn Markers.turn(edit self) { swap(edit @left, edit @right) }
 
 // All of the markers are on the right needle, and the next round meets them in the same order.
 pub fn Markers.start_round(edit self, live: Count) {
-  @turn()
+  // They all go back to the left needle, which has none. The marker that was slipped first is then
+  // the nearest to the tip, and each is counted from the other end of the round.
+  swap(edit @left, edit @right)
   @left.reverse()
-  for edit marker in @left { marker = live - marker }
+  for edit count in @left { count = live - count }
 }

@@ -34,8 +34,8 @@ pub type Problem =
   | too_many_holders
   | no_marker                     // The left needle has none.
   | short_of_marker(Count)        // It can't be slipped or removed with this many before it.
-  | stitch_across(marker: Count)  // The marker has this many stitches beyond it.
-  | hold_across(marker: Count)
+  | stitch_across(beyond: Count)  // The marker has this many stitches beyond it.
+  | hold_across(beyond: Count)
   | too_many_markers
   | marker_too_near(has: Count, leave: Count)  // A repeat can't stop that far before the marker.
 
@@ -199,7 +199,7 @@ fn Needles.slip_passed(
   while @has_passed_marker() {
     invariant after_passing(@markers, ahead, behind, stitches) == end
 
-    beyond = @marker()
+    beyond = @beyond_marker()
     before: Count = ahead - beyond
     proof counting.marker_in_repeat(written_out(motif, size), times, before)
     count = tally.made_before(motif, size, before) else fail Problem.stitch_across(beyond)
@@ -223,8 +223,8 @@ fn Needles.hold(edit self, name: Text, count: Count) {
     invariant after_passing(@markers, ahead, @behind, [as_stitch(count)])
       == after_passing(old @markers, ahead, @behind, [as_stitch(count)])
 
-    before: Count = ahead - @marker()
-    if before > 0 { fail Problem.hold_across(@marker()) }
+    before: Count = ahead - @beyond_marker()
+    if before > 0 { fail Problem.hold_across(@beyond_marker()) }
     @markers.slip(@behind)
   }
 
@@ -232,9 +232,9 @@ fn Needles.hold(edit self, name: Text, count: Count) {
 }
 
 // How many stitches lie beyond the first marker on the left needle.
-fn Needles.marker(self) -> Count { @markers.left.last() else fail Problem.no_marker }
+fn Needles.beyond_marker(self) -> Count { @markers.left.last() else fail Problem.no_marker }
 
-fn Needles.before_marker(self) -> Count { @ahead - @marker() }
+fn Needles.before_marker(self) -> Count { @ahead - @beyond_marker() }
 
 fn Needles.check_at_marker(self) {
   if @before_marker() > 0 { fail Problem.short_of_marker(@before_marker()) }

@@ -12,8 +12,8 @@ import ./writing { numbers_text, sections_text, step_text, stitches_text }
 pub fn overview(pattern: Pattern) -> Reply {
   var details = List<Text>()
   for at, piece in pattern.pieces {
-    marker = if pattern.current == at { " (current)" } else { "" }
-    details.push(heading(piece) + marker)
+    tag = if pattern.current == at { " (current)" } else { "" }
+    details.push(heading(piece) + tag)
   }
 
   Reply { message: "{pattern.title}, in sizes {pattern.sizes.join("/")}.", details }
