@@ -93,7 +93,7 @@ type Search { steps: List<Step>, at: Size, wrong_sizes: List<WrongSize>, effort:
 
 // The least drastic changes sort first: a number that already differs by size is the likeliest to
 // be wrong, and one that doesn't shape the piece leaves its outline alone.
-data Rank { was_uniform: Bool, splits_sizes: Bool, is_shaping: Bool, distance: Int }
+data Rank { was_uniform: Bool, splits_sizes: Bool, shapes_piece: Bool, distance: Int }
 
 Rank is Ordered
 
@@ -146,9 +146,6 @@ fn Search.candidates(edit self, slot: Slot) -> List<Candidate> {
   }
 
   before = @numbers_at(slot.route)
-
-  // A lone increase or decrease has no count to get wrong.
-  if slot.is_run and slot.is_shaping and before.all(number => number == 1) { return [] }
   var found = List<Candidate>()
   for after in @nearest_numbers(slot.route, before) {
     was_uniform = is_uniform(before)
@@ -156,7 +153,7 @@ fn Search.candidates(edit self, slot: Slot) -> List<Candidate> {
     if splits_sizes and slot.is_in_brackets() { continue }  // The sizes would differ in fabric.
     var distance = 0
     for size, number in after { distance += (number - before[size]).abs() }
-    rank = Rank { was_uniform, splits_sizes, is_shaping: slot.is_shaping, distance }
+    rank = Rank { was_uniform, splits_sizes, shapes_piece: slot.shapes_piece, distance }
     found.push(Candidate { rank, route: slot.route, numbers: after })
   }
 

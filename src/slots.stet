@@ -9,16 +9,17 @@ pub type Route = List<Size>
 
 pub data Slot {
   route: Route,
-  is_shaping: Bool,
-  is_run: Bool = false,  // It says how many times a stitch or a pair of brackets is worked.
+  // Whether another number there may change the piece's outline. That goes for a cast-on, a hold
+  // and a repeat of rows, which set its width or its length, and for any increase or decrease.
+  shapes_piece: Bool,
 }
 
 pub fn Slot.is_in_brackets(self) -> Bool { @route.size > 1 }
 
-// They're listed in the order they're written.
+// The slots whose numbers are worth varying, in the order they're written.
 pub fn slots_of(step: Step) -> List<Slot> {
   match step {
-    :cast_on(_) | :repeat(_) => [Slot { route: [], is_shaping: true }]
+    :cast_on(_) | :repeat(_) => [Slot { route: [], shapes_piece: true }]
     :row(row) => {
       var slots = List<Slot>()
       for at, part in row.parts { add_part_slots(edit slots, part, [at]) }
@@ -30,17 +31,26 @@ pub fn slots_of(step: Step) -> List<Slot> {
 
 fn add_part_slots(edit slots: List<Slot>, part: Part, route: Route) {
   match part {
-    :run(run) => {
-      is_shaping = add_motif_slots(edit slots, run.motif, route)
-      slots.push(Slot { route, is_shaping, is_run: true })
-    }
+    :run(run) => _ = add_run_slots(edit slots, run, route)
     :fill(motif, leave) | :fill_to_marker(motif, leave) => {
-      is_shaping = add_motif_slots(edit slots, motif, route)
-      if leave.any(count => count > 0) { slots.push(Slot { route, is_shaping }) }
+      has_shaping = add_motif_slots(edit slots, motif, route)
+
+      // A plain `to end` or `to marker` has no count to get wrong.
+      if leave.any(count => count > 0) { slots.push(Slot { route, shapes_piece: has_shaping }) }
     }
-    :hold(_, _) => slots.push(Slot { route, is_shaping: true })
+    :hold(_, _) => slots.push(Slot { route, shapes_piece: true })
     :hold_to_marker(_) | :resume(_) | :marker(_) => {}
   }
+}
+
+// Returns whether the run has an increase or a decrease.
+fn add_run_slots(edit slots: List<Slot>, run: Run, route: Route) -> Bool {
+  has_shaping = add_motif_slots(edit slots, run.motif, route)
+
+  // A lone increase or decrease has no count to get wrong.
+  is_lone_shaping = has_shaping and run.times.all(times => times == 1)
+  if not is_lone_shaping { slots.push(Slot { route, shapes_piece: has_shaping }) }
+  has_shaping
 }
 
 // Returns whether the motif has an increase or a decrease.
@@ -50,10 +60,7 @@ fn add_motif_slots(edit slots: List<Slot>, motif: Motif, outer: Route) -> Bool {
     :group(runs) => {
       var has_shaping = false
       for at, run in runs {
-        route = outer + [at]
-        is_shaping = add_motif_slots(edit slots, run.motif, route)
-        slots.push(Slot { route, is_shaping, is_run: true })
-        has_shaping = has_shaping or is_shaping
+        if add_run_slots(edit slots, run, outer + [at]) { has_shaping = true }
       }
 
       has_shaping
