@@ -119,8 +119,7 @@ fn print(pattern: Pattern, size_name: Text?) -> Reply {
     details: in_every_size(pattern, pieces),
   }
 
-  size = pattern.sizes.find_where(name => name.equals_no_case_ascii(wanted))
-    else fail Refusal("The sizes are {pattern.sizes.join("/")}.")
+  size = pattern.find_size(wanted) else fail Refusal("The sizes are {pattern.sizes.join("/")}.")
   Reply {
     message: "That's {pattern.title} in size {pattern.sizes[size]}.",
     details: instructions.for_size(pattern, pieces, size),

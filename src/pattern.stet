@@ -52,8 +52,12 @@ fn Pattern.resize(edit self, sizes: List<Text>, sources: Sources) {
   @sizes = sizes
 }
 
-fn Pattern.size_position(self, name: Str) -> Size {
+pub fn Pattern.find_size(self, name: Str) -> Size? {
   @sizes.find_where(size => size.equals_no_case_ascii(name))
+}
+
+fn Pattern.size_position(self, name: Str) -> Size {
+  @find_size(name)
     else fail Refusal("There's no size called {name}. The sizes are {@sizes.join("/")}.")
 }
 
