@@ -1,7 +1,7 @@
 // Proves that a size is knitted by its own numbers alone. None of this is built.
 import ./by_hand {
-  after_block, after_part, after_parts, after_passes, after_plain_step, after_step, after_steps,
-  all_written_out, is_note, number, written_out,
+  after_block, after_parts, after_passes, after_plain_step, after_steps, all_written_out, is_note,
+  number, written_out,
 }
 import ./needles { Needles }
 import ./notation { Part, Run, Step }

@@ -1,7 +1,7 @@
 // One piece of a garment. Its steps change only when all of them fit in every size.
 import server/store
 import ./by_hand { after_steps, fits, leaves_nothing_aside }
-import ./editing { Edit, has_proper_repeats, is_allowed, is_made, may_stand_at }
+import ./editing { Edit, has_proper_repeats, is_allowed, is_made }
 import ./knitting { are_first_mismatches, first_mismatches, Mismatch }
 import ./limits
 import ./needles { Needles }

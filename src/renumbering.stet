@@ -1,9 +1,6 @@
 // Inserts or deletes a step, and has each repeat follow its rows as those move.
 import ./by_hand { is_note }
-import ./editing {
-  follows_deletion, follows_insertion, has_proper_repeats, is_allowed, is_made, may_stand_at,
-  skipping,
-}
+import ./editing { has_proper_repeats, is_allowed, is_made, may_stand_at, skipping }
 import ./notation { Repeat, Step }
 import ./reply { Refusal }
 

@@ -2,9 +2,8 @@
 // whichever needle they're on, so a section is the difference of two of those. None of this is
 // built.
 import ./by_hand {
-  after_block, after_hold, after_part, after_parts, after_passes, after_passing, after_plain_step,
-  after_row, after_steps, after_stitches, after_turning, as_stitch, made, made_before_marker,
-  needles_with, number, slipped, stitches_of, used,
+  after_block, after_part, after_parts, after_passes, after_passing, after_plain_step, after_row,
+  after_steps, as_stitch, made, made_before_marker, number, slipped, stitches_of, used,
 }
 import ./markers { Markers }
 import ./needles { Needles }
