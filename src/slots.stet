@@ -60,7 +60,8 @@ fn add_motif_slots(edit slots: List<Slot>, motif: Motif, outer: Route) -> Bool {
     :group(runs) => {
       var has_shaping = false
       for at, run in runs {
-        if add_run_slots(edit slots, run, outer + [at]) { has_shaping = true }
+        route = copy outer + [at]
+        if add_run_slots(edit slots, run, route) { has_shaping = true }
       }
 
       has_shaping
