@@ -122,8 +122,8 @@ fn work_plain_step(edit work: Needles, step: Step, at: Size, size: Size) {
   match step {
     :cast_on(count) => work.cast_on(count[size])
     :row(row) => work.work_row(row, size)
-    _ if step.is_note() => {}
-    else => panic("a piece has no repeat inside another")
+    :note(_) | :whole_note(_) => {}
+    :repeat(_) => panic("a piece has no repeat inside another")
   } catch problem {
     fail Mismatch { at, size, available, problem }
   }

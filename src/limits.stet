@@ -48,7 +48,7 @@ pub fn instructions_with_repeated_rows(steps: [Step], size: Size) -> List<Int> {
   for step in steps {
     count = match step {
       :repeat(repeat) => 1 + repeat.times[size] * counts[repeat.first..repeat.last + 1].sum()
-      else => written_instructions(step)
+      :cast_on(_) | :row(_) | :note(_) | :whole_note(_) => written_instructions(step)
     }
 
     counts.push(count)

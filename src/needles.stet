@@ -5,7 +5,7 @@ import ./by_hand {
 }
 import ./counting { motif_loops, Tally }
 import ./markers { Markers, max_markers }
-import ./notation { Count, Loops, max_count, Motif, Part, Row, RowKind }
+import ./notation { Count, Loops, max_count, Motif, Numbers, Part, Row, RowKind }
 import ./sections { marker_count, sts_before }
 
 pub const max_holders = 50
@@ -118,8 +118,8 @@ fn Needles.work_part(edit self, part: Part, size: Size) {
       once = motif_loops(run.motif, size) else fail Problem.too_many_stitches
       @work_motif(run.motif, once, times, size)
     }
-    :fill(motif, leave) => @fill(motif, :end, leave[size], size)
-    :fill_to_marker(motif, leave) => @fill(motif, :marker, leave[size], size)
+    :fill(motif, leave) => @fill(motif, :end, leave, size)
+    :fill_to_marker(motif, leave) => @fill(motif, :marker, leave, size)
     :hold(name, count) => @hold(name, count[size])
     :hold_to_marker(name) => @hold(name, @before_marker())
     :resume(name) => {
@@ -143,14 +143,14 @@ fn Needles.work_part(edit self, part: Part, size: Size) {
 }
 
 // Works an open repeat, which stops `leave` stitches before its goal.
-inline fn Needles.fill(edit self, motif: Motif, goal: Goal, leave: Count, size: Size) {
+inline fn Needles.fill(edit self, motif: Motif, goal: Goal, leave: Numbers, size: Size) {
   before = if goal is :marker { @before_marker() } else { @ahead }
   once = motif_loops(motif, size) else fail Problem.too_many_stitches
-  span = before - leave
+  span = before - leave[size]
   if once.uses == 0 { fail Problem.endless(goal) }
   if span < 0 {
     fail if goal is :marker {
-      Problem.marker_too_near(before, leave)
+      Problem.marker_too_near(before, leave[size])
     } else {
       Problem.missing(-span)
     }
