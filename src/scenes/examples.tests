@@ -1,4 +1,4 @@
-// The patterns in examples/ and in `help`, and the raglan's yoke in README.md.
+// The patterns in examples/ and in `help`, and those in README.md.
 import server/scenarios { power_loss, start }
 import ../main { key_in, send, send_file, with_server }
 
@@ -10,6 +10,38 @@ test "the steps that help shows can be entered as they are" {
     examples = help.lines().filter(line => line.size - line.trim_start().size == 4)
     replies = send("ann", "new S/M/L Vest\npiece Back\n{examples.join("\n")}")
     expect replies.contains("OK Back, 8 steps") and replies.contains("OK Back, 11 steps")
+  })
+}
+
+test "README.md's cowl is printed in size M as it's shown there" {
+  file = """
+    strict
+    new S/M/L Cowl
+    piece Body
+    cast on 96/104/112
+    round [k2, p2] to end
+    repeat step 2 39/43/47 times
+    note It should now measure \{14/15.5/17} cm.
+    round bo to end
+    finish
+    print M
+    quit
+    """
+  with_server(() => {
+    expect send_file("ann", "{file}\n").lines().last_items(12).join("\n") == """
+        === Cowl, size M ===
+        k = knit
+        p = purl
+        bo = bind off (the loop that remains is the first of the next stitches)
+        == Body ==
+        Cast on 104 sts.
+        Round 1: [k2, p2] to end. (104 sts)
+        Rounds 2-44: work round 1 another 43 times. (104 sts)
+        It should now measure 15.5 cm.
+        Round 45: bo to end. (0 sts)
+      OK That's Cowl in size M.
+      BYE Happy knitting.
+      """
   })
 }
 
