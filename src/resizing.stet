@@ -58,10 +58,10 @@ fn resized_motif(motif: Motif, sources: Sources) -> Motif {
   :group(runs) = motif else return motif
   new = runs.map(run => resized_run(run, sources))
 
-  // The runs match one by one, so the whole groups do.
   prove every size, source in sources {
     all_written_out(runs, source) == all_written_out(new, size)
   } by {
+    // The runs match one by one, so the whole groups do.
     one_size.runs_are_alike(runs, source, new, size)
   }
 
